@@ -1,4 +1,4 @@
-fn span(from: Size, to: Size, label: Size = 0) -> Span { Span { from, to, label } }
+import ./helpers { span }
 
 test "a new span replaces those that it overlaps, and leaves its neighbours" {
   marks = Marks.of([span(0, 2), span(2, 4), span(4, 6), span(6, 7), span(3, 6, 1)])

@@ -1,0 +1,73 @@
+// Pairs up the spans that different people put on one passage.
+import ./spans { Span }
+
+pub data Mark { person: Size, span: Span }
+
+fn can_pair(a: Mark, b: Mark) -> Bool { a.person != b.person and a.span.overlaps(b.span) }
+
+// Marks that are taken to be about the same thing. Each is paired with all the others.
+pub type Group { pub readonly marks: List<Mark> }
+  claim not @marks.is_empty()
+  // A span pairs with at most one span from each other person, and only with spans that it
+  // overlaps.
+  claim every later in 0..@marks.size {
+    every earlier in 0..later {
+      @marks[earlier].person != @marks[later].person
+        and @marks[earlier].span.overlaps(@marks[later].span)
+    }
+  }
+
+pub fn pair_up(marks: [Mark]) -> List<Group> {
+  // No mark is lost, made up or put in two groups.
+  claim every mark: Mark {
+    times_in(result, mark) == marks.count(other => other == mark)
+  }
+
+  var groups = List<Group>()
+  for mark in marks { groups.push(Group { marks: [mark] }) }
+  for (a, b) in closest_first(marks) { join_if_free(edit groups, a, b) }
+  groups
+}
+
+pub spec fn times_in(groups: [Group], mark: Mark) -> Int {
+  groups.sum(group => group.marks.count(other => other == mark))
+}
+
+// Joins the groups of `a` and `b`, if all their marks can be paired.
+fn join_if_free(edit groups: List<Group>, a: Mark, b: Mark) {
+  claim every mark: Mark { times_in(groups, mark) == times_in(old groups, mark) }
+
+  first = groups.find_where(group => group.marks.has(a)) else return
+  second = groups.find_where(group => group.marks.has(b)) else return
+  if first == second { return }
+  if groups[first].marks.all(one => groups[second].marks.all(other => can_pair(one, other))) {
+    joined = Group { marks: groups[first].marks + groups[second].marks }
+    groups[first] = joined
+    _ = groups.remove(second)
+  }
+}
+
+// Every possible pair, starting with those that share the largest part of their words. A tie goes
+// to a matching label and then to the earlier words, so the order of the people doesn't matter.
+fn closest_first(marks: [Mark]) -> List<(Mark, Mark)> {
+  var pairs = List<(Mark, Mark)>()
+  for at, a in marks {
+    for b in marks[..at] {
+      if can_pair(a, b) { pairs.push((a, b)) }
+    }
+  }
+
+  pairs.sorted_by(((a, b)) => {
+    one = (a.span.from, a.span.to)
+    other = (b.span.from, b.span.to)
+    place = if one < other { (one, other) } else { (other, one) }
+    (-closeness(a.span, b.span), a.span.label != b.span.label, place)
+  })
+}
+
+// The words that two overlapping spans share, in millionths of the words that they cover.
+fn closeness(a: Span, b: Span) -> Int {
+  shared = min(a.to, b.to) - max(a.from, b.from)
+  covered = max(a.to, b.to) - min(a.from, b.from)
+  shared * 1_000_000 / covered
+}

@@ -59,3 +59,6 @@ pub fn Marks.of(spans: [Span]) -> Marks {
 }
 
 pub fn Marks.at(self, word: Int) -> Span? { @spans.first_where(span => span.covers(word)) }
+
+// What one person made of a passage that they finished.
+pub data Reading { person: Size, marks: Marks }

@@ -1,4 +1,5 @@
 // Small values for the tests of the rules, so that generated spans often overlap.
+import ./round { Label, Plan, Sheet }
 import ./spans { Marks, Reading, Span }
 
 pub type FewWords = Int where 0 <= it <= 7
@@ -15,3 +16,15 @@ pub fn marks_of(small: [SmallSpan]) -> Marks { Marks.of(small.map(each => each.s
 pub fn readings_of(people: [List<Span>]) -> List<Reading> {
   List.filled_by(people.size, person => Reading { person, marks: Marks.of(people[person]) })
 }
+
+// Three labels, three people, and two passages of ten words.
+pub fn small_plan() -> Plan {
+  Plan {
+    title: "Letters",
+    labels: ["Red", "Green", "Blue"].map(name => Label { name }),
+    people: ["Ana", "Ben", "Cy"],
+    passages: ["a b c d e f g h i j", "k l m n o p q r s t"],
+  }
+}
+
+pub fn finished(spans: [Span]) -> Sheet { Sheet { marks: Marks.of(spans), is_finished: true } }

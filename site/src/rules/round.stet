@@ -1,0 +1,72 @@
+// A round of marking: what there is to mark, and what each person made of it.
+import json { Json }
+import ./agenda { Item }
+import ./agreement { Tally }
+import ./spans { Marks, Reading }
+import ./words
+
+pub data Label { name: Text = "", guideline: Text = "" }
+
+// Labels, people and passages are known by their positions here, so none is ever removed or moved.
+pub data Plan { title: Text, labels: List<Label>, people: List<Text>, passages: List<Text> }
+
+// One person's work on one passage. It can be finished with no marks, if there was nothing to mark.
+pub data Sheet { marks: Marks = Marks(), is_finished: Bool = false }
+
+// A sheet's key is its person and its passage.
+pub type Round { pub readonly plan: Plan, sheets: Map<(Size, Size), Sheet> }
+pub Round is Json
+
+pub fn Round.new(take plan: Plan) -> Round { Round { plan, sheets: Map() } }
+
+pub fn Round.sheet(self, person: Size, passage: Size) -> Sheet {
+  @sheets.get((person, passage)) else Sheet {}
+}
+
+pub fn Round.set_sheet(edit self, person: Size, passage: Size, sheet: Sheet) {
+  claim @sheet(person, passage) == sheet
+  claim every other: Size {
+    every place: Size {
+      (other == person and place == passage) or @sheet(other, place) == old @sheet(other, place)
+    }
+  }
+
+  @sheets[(person, passage)] = sheet
+}
+
+pub fn Round.add_person(edit self, name: Str) { @plan.people.push(name) }
+
+pub fn Round.everyone(self) -> List<Size> { List.filled_by(@plan.people.size, person => person) }
+
+// Every comparison starts here. It has the marks of just those of `people` who finished the
+// passage.
+pub fn Round.readings(self, passage: Size, people: [Size]) -> List<Reading> {
+  claim result.map(reading => reading.person)
+    == people.filter(person => @sheet(person, passage).is_finished)
+  claim every reading in result { reading.marks == @sheet(reading.person, passage).marks }
+
+  people
+    .filter(person => @sheet(person, passage).is_finished)
+    .map(person => Reading { person, marks: @sheet(person, passage).marks })
+}
+
+// The passages that at least two of `people` finished.
+pub fn Round.compared(self, people: [Size]) -> List<Size> {
+  List
+    .filled_by(@plan.passages.size, passage => Size(passage))
+    .filter(passage => @readings(passage, people).size >= 2)
+}
+
+pub fn Round.tally(self, people: [Size]) -> Tally {
+  var tally = Tally(@plan.labels.size)
+  for passage, text in @plan.passages {
+    tally.add_passage(words.split(text).size, @readings(passage, people))
+  }
+
+  tally
+}
+
+pub fn Round.items(self) -> List<Item> {
+  everyone = @everyone()
+  @compared(everyone).flat_map(passage => agenda.items_in(passage, @readings(passage, everyone)))
+}

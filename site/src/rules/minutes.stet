@@ -1,0 +1,76 @@
+// What the meeting decided and noted. It's kept apart from the marks that it's about.
+import json { Json }
+import ./agenda { ItemId }
+import ./spans { Span }
+
+pub type Ruling = keep(Span) | drop
+
+// A ruling was refused, since this span is already agreed on some of its words.
+pub data Overlap { agreed: Span }
+
+pub type Minutes {
+  pub readonly rulings: Map<ItemId, Ruling>,
+  pub notes: Map<ItemId, Text>,
+  pub general_note: Text,
+}
+  // The agreed set never gives a word two labels.
+  // allow(slow-guard): a meeting goes through its rulings by hand, so there are hundreds at most.
+  claim every id, ruling in @rulings {
+    every other_id, other in @rulings { not conflict(id, ruling, other_id, other) }
+  }
+
+pub Minutes is Json
+
+fn conflict(id: ItemId, ruling: Ruling, other_id: ItemId, other: Ruling) -> Bool {
+  id != other_id
+    and id.passage == other_id.passage
+    and ruling is :keep(span)
+    and other is :keep(other_span)
+    and span.overlaps(other_span)
+}
+
+pub fn Minutes.new() -> Minutes { Minutes { rulings: Map(), notes: Map(), general_note: "" } }
+
+// The span that another item has kept, if it stands in the way of this ruling.
+pub fn Minutes.obstacle(self, id: ItemId, ruling: Ruling) -> Span? {
+  claim (result is none)
+    == every other_id, other in @rulings { not conflict(id, ruling, other_id, other) }
+
+  for other_id, other in @rulings {
+    if other is :keep(agreed) and conflict(id, ruling, other_id, other) { return agreed }
+  }
+
+  none
+}
+
+pub fn Minutes.settle(edit self, id: ItemId, ruling: Ruling) {
+  claim succeeds == (old @obstacle(id, ruling) is none)
+  claim if fails { identical(self, old self) } else { @rulings.get(id) == ruling }
+  claim every other: ItemId {
+    other == id or @rulings.get(other) == (old @rulings).get(other)
+  }
+
+  if @obstacle(id, ruling) is some(agreed) { fail Overlap { agreed } }
+  @rulings[id] = ruling
+}
+
+pub fn Minutes.reopen(edit self, id: ItemId) {
+  claim not @rulings.has(id)
+  claim every other: ItemId {
+    other == id or @rulings.get(other) == (old @rulings).get(other)
+  }
+
+  _ = @rulings.swap_remove(id)
+}
+
+pub fn Minutes.note_on(self, id: ItemId) -> Text { @notes.get(id) else "" }
+
+// A passage's agreed spans, in the order of the text.
+pub fn Minutes.agreed(self, passage: Size) -> List<Span> {
+  var kept = List<Span>()
+  for id, ruling in @rulings {
+    if id.passage == passage and ruling is :keep(span) { kept.push(span) }
+  }
+
+  kept.sorted_by(span => span.from)
+}

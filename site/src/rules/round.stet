@@ -38,6 +38,12 @@ pub fn Round.add_person(edit self, name: Str) { @plan.people.push(name) }
 
 pub fn Round.everyone(self) -> List<Size> { List.filled_by(@plan.people.size, person => person) }
 
+pub fn Round.finished_count(self, person: Size) -> Int {
+  List
+    .filled_by(@plan.passages.size, passage => @sheet(person, passage))
+    .count(sheet => sheet.is_finished)
+}
+
 // Every comparison starts here. It has the marks of just those of `people` who finished the
 // passage.
 pub fn Round.readings(self, passage: Size, people: [Size]) -> List<Reading> {

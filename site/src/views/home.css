@@ -4,3 +4,4 @@
 .pitch > p { max-width: 40rem; font-size: 1.1rem; }
 .specimen { display: grid; gap: 1.25rem; margin: 0; }
 figcaption { --column-width: 13rem; --gap: 1rem; border-top: 1px solid var(--border); padding-top: 1.25rem; color: inherit; font-size: inherit; }
+.pitch .row { justify-content: center; }

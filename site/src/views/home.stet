@@ -1,4 +1,7 @@
 // The first screen, which shows what the page is for.
+import icons { Icon }
+import widgets/dialog
+import ../shelf
 import ../rules/agenda
 import ../rules/example
 import ./labels { Legend }
@@ -13,9 +16,59 @@ pub view Home() {
       <p class="muted">
         "Find out before you divide up the labelling. Take turns marking the same passages, unseen by each other. Then meet, and settle the differences one kind at a time."
       </p>
+      <div class="row">
+        <button on.click={shelf.add(example.marked_study())}>"Take a turn in the example"</button>
+      </div>
     </div>
     <Specimen/>
+    <Studies/>
   </main>
+}
+
+view Studies() {
+  <section class="paper stack">
+    <h2>"Your studies"</h2>
+    if shelf.entries.is_empty() {
+      <p class="muted">
+        "None yet. Studies are saved in this browser, and nothing is sent anywhere."
+      </p>
+    } else {
+      <ul class="list" tabindex="-1">
+        for entry in shelf.entries { <StudyRow entry={entry}/> }
+      </ul>
+    }
+  </section>
+}
+
+view StudyRow(entry: shelf.Entry) {
+  live plan = entry.study.round.plan
+
+  action delete() {
+    skip if running
+
+    detail = "Its marks, rulings and notes will be gone for good."
+    if await dialog.confirm(
+      "Delete “{@plan.title}”?",
+      detail,
+      accept: "Delete",
+      is_destructive: true,
+    ) {
+      shelf.delete(entry.id)
+    }
+  }
+
+  <li>
+    <div>
+      <a href="?study={entry.id}">{@plan.title}</a>
+      <small>
+        if entry.study.minutes is none { "Taking turns" } else { "Meeting opened" }
+        " · {@plan.people.join(", ")}"
+      </small>
+    </div>
+    <button class="ghost icon" aria-label="Delete {@plan.title}" on.click={delete()}>
+      <Icon name={icons.trash}/>
+    </button>
+  </li>
 }
 
 view Specimen() {

@@ -1,0 +1,104 @@
+// The screen between turns. It shows how far each person has got, and never what they marked.
+import avatar { Avatar }
+import icons { Icon }
+import unicode
+import widgets/dialog
+import ../rules/round { Round }
+import ../shelf
+
+pub view Lobby(round: Round) {
+  <main class="screen lobby">
+    <hgroup>
+      <h1>{round.plan.title}</h1>
+      <p class="muted">
+        "Pass this device around. Everyone's marks stay hidden until the meeting."
+      </p>
+    </hgroup>
+    <section class="paper stack">
+      <h2>"Whose turn is it?"</h2>
+      <ul class="people">
+        for person, name in round.plan.people key person {
+          done = round.finished_count(person)
+          total = round.plan.passages.size
+          <li>
+            <Avatar name={name}/>
+            <div class="person">
+              <strong>{name}</strong>
+              <small class="muted">"{done} of {total} finished"</small>
+            </div>
+            <progress aria-label="{name}’s progress" value={done} max={total}></progress>
+          </li>
+        }
+      </ul>
+      <JoinForm people={round.plan.people}/>
+    </section>
+    <MeetingDoor round={round}/>
+  </main>
+}
+
+view JoinForm(people: [Text]) {
+  var name = ""
+  live key = unicode.name_key(@name)
+  live is_taken = people.any(other => unicode.name_key(other) == @key)
+
+  fn join() {
+    newcomer = Text(unicode.trim(@name))
+    shelf.change(study => study.add_person(newcomer))
+    @name = ""
+  }
+
+  <form class="row" on.submit={join()}>
+    <input
+      aria-label="Another person's name"
+      placeholder="Not listed? Add your name"
+      value={edit @name}
+    />
+    <button disabled={@key.is_empty() or @is_taken}><Icon name={icons.user_plus}/>"Join"</button>
+    if @is_taken {
+      <small class="danger" role="alert">"Someone already has that name."</small>
+    }
+  </form>
+}
+
+view MeetingDoor(round: Round) {
+  live ready = round.compared(round.everyone()).size
+
+  action open_meeting() {
+    skip if running
+
+    warning = "Everyone's marks will be shown, and nobody can mark any more."
+    detail = ([warning] + left_out(round)).join(" ")
+    if await dialog.confirm("Open the meeting?", detail, accept: "Show the marks") {
+      shelf.change(study => study.open_meeting())
+    }
+  }
+
+  <section class="paper row">
+    <div>
+      <h2>"Ready to talk?"</h2>
+      <p class="muted" id="readiness">
+        if @ready == 0 {
+          "Two people have to finish the same passage first."
+        } else {
+          "{@ready} of {round.plan.passages.size.with_noun("passage", "passages")} can be compared."
+        }
+      </p>
+    </div>
+    <button class="primary end" disabled={@ready == 0} on.click={open_meeting()}>
+      <Icon name={icons.eye}/>"Open the meeting"
+    </button>
+  </section>
+}
+
+// A sentence for each person who hasn't finished.
+pub fn left_out(round: Round) -> List<Text> {
+  var sentences = List<Text>()
+  for person, name in round.plan.people {
+    unfinished = round.plan.passages.size - round.finished_count(person)
+    if unfinished == 0 { continue }
+    count = unfinished.with_noun("unfinished passage", "unfinished passages")
+    sentences.push("{name}’s comparison leaves out {count}.")
+  }
+
+  sentences
+}

@@ -12,7 +12,7 @@
 html, body { background: var(--desk); }
 h1, h2, h3, p { margin: 0; }
 h1 { font-size: 1.9rem; }
-h2 { font-size: 1.3rem; }
+h2 { font: 700 1.3rem / 1.25 var(--font-heading); }
 h1, h2, h3 { overflow-wrap: anywhere; }
 
 .top-bar {
@@ -25,7 +25,14 @@ h1, h2, h3 { overflow-wrap: anywhere; }
   background: var(--card);
 }
 
-.wordmark { display: flex; align-items: center; gap: 0.5rem; font: 700 1.1rem var(--font-heading); }
+.wordmark {
+  display: flex;
+  align-items: center;
+  gap: 0.5rem;
+  color: inherit;
+  font: 700 1.1rem var(--font-heading);
+  text-decoration: none;
+}
 
 .screen {
   display: grid;

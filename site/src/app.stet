@@ -6,6 +6,7 @@ import ./rules/study { Study }
 import ./shelf
 import ./views/home { Home }
 import ./views/lobby { Lobby }
+import ./views/turn { Turn }
 
 claim before shelf.delete(_) { dialog.confirm returned true }
 
@@ -26,5 +27,18 @@ view Page() {
 }
 
 view StudyScreen(study: Study) {
-  <Lobby round={study.round}/>
+  // This isn't saved, so whoever opens the page next doesn't land in someone else's turn.
+  var turn: Size? = none
+
+  if @turn is some(person) {
+    <Turn
+      plan={study.round.plan}
+      name={study.round.plan.people[person]}
+      sheets={study.round.sheets_of(person)}
+      on.save={shelf.change(saved => saved.set_sheet(person, value.0, value.1))}
+      on.leave={@turn = none}
+    />
+  } else {
+    <Lobby round={study.round} on.turn={@turn = value}/>
+  }
 }

@@ -38,10 +38,19 @@ pub fn Round.add_person(edit self, name: Str) { @plan.people.push(name) }
 
 pub fn Round.everyone(self) -> List<Size> { List.filled_by(@plan.people.size, person => person) }
 
+pub fn Round.sheets_of(self, person: Size) -> List<Sheet> {
+  claim result.size == @plan.passages.size
+  claim every passage in 0..result.size { result[passage] == @sheet(person, passage) }
+
+  List.filled_by(@plan.passages.size, passage => @sheet(person, passage))
+}
+
+pub fn Round.has_begun(self, person: Size) -> Bool {
+  @sheets_of(person).any(sheet => sheet != Sheet {})
+}
+
 pub fn Round.finished_count(self, person: Size) -> Int {
-  List
-    .filled_by(@plan.passages.size, passage => @sheet(person, passage))
-    .count(sheet => sheet.is_finished)
+  @sheets_of(person).count(sheet => sheet.is_finished)
 }
 
 // Every comparison starts here. It has the marks of just those of `people` who finished the

@@ -6,7 +6,20 @@ import widgets/dialog
 import ../rules/round { Round }
 import ../shelf
 
-pub view Lobby(round: Round) {
+pub view Lobby(round: Round, on.turn: Size) {
+  // A slip of the finger mustn't show someone else's marks.
+  action start_turn(person: Size) {
+    skip if running
+
+    name = round.plan.people[person]
+    if round.has_begun(person) {
+      detail = "This shows {name}’s marks, which nobody else should see yet."
+      if not await dialog.confirm("Are you {name}?", detail, accept: "I'm {name}") { return }
+    }
+
+    await on.turn(person)
+  }
+
   <main class="screen lobby">
     <hgroup>
       <h1>{round.plan.title}</h1>
@@ -27,6 +40,15 @@ pub view Lobby(round: Round) {
               <small class="muted">"{done} of {total} finished"</small>
             </div>
             <progress aria-label="{name}’s progress" value={done} max={total}></progress>
+            <button aria-label="Take {name}’s turn" on.click={start_turn(person)}>
+              if done == total {
+                "Review"
+              } else if round.has_begun(person) {
+                "Continue"
+              } else {
+                "Start"
+              }
+            </button>
           </li>
         }
       </ul>

@@ -1,8 +1,28 @@
 // Steps that several screens' tests take.
-import test_tabs { BrowserTab, open_tab }
+import test_tabs { BrowserTab, css, open_tab }
 
 pub fn example_lobby() -> BrowserTab {
   tab = open_tab("/")
   tab.click("Take a turn in the example")
   tab
+}
+
+// Dee joins the example, and starts on its first passage.
+pub fn dees_turn() -> BrowserTab {
+  tab = example_lobby()
+  tab.type("Another person's name", "Dee")
+  tab.click("Join")
+  tab.click("Take Dee’s turn")
+  tab
+}
+
+pub fn word(text: Str) -> Text { css(".word", text: text) }
+
+pub fn mark_words(tab: BrowserTab, first: Str, last: Str, label: Str) {
+  tab.drag(word(first), word(last))
+  tab.click("Label as {label}")
+}
+
+pub fn marked_as(tab: BrowserTab, label: Str) -> List<Text> {
+  tab.texts(css("mark[data-label={label}]"))
 }

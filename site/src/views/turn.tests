@@ -1,0 +1,36 @@
+import test_tabs { css, open_tab }
+import ./steps { dees_turn, mark_words }
+
+with test_tabs
+
+test "nobody's marks show outside their own turn, even after a reload" {
+  tab = dees_turn()
+  expect tab.count(css("mark, .bar")) == 0
+  mark_words(tab, "who", "has", "Place")
+  tab.reload()
+  tab.click("Take Ben’s turn")
+  expect tab.count(css("mark, .bar")) == 0
+  tab.click("I'm Ben")
+  expect tab.texts(css("mark")) == ["Priya Nair", "St Brendan’s Hospital", "1998"]
+  for target in ["End my turn", "Take Dee’s turn", "I'm Dee"] { tab.click(target) }
+  expect tab.texts(css("mark")) == ["who has"]
+}
+
+test "finishing goes on to the next unfinished passage, and can be taken back" {
+  tab = dees_turn()
+  for target in ["Finish passage", "Passage 6", "Finish passage"] { tab.click(target) }
+  expect tab.is_visible("Passage 2 of 6")
+  for target in ["Passage 1, finished", "Mark as unfinished", "End my turn"] { tab.click(target) }
+  expect tab.texts(css(".person small"))[3] == "1 of 6 finished"
+}
+
+test "two people can take their turns at once in two tabs" {
+  dee = dees_turn()
+  ben = open_tab("/?study=1")
+  for target in ["Take Ben’s turn", "I'm Ben"] { ben.click(target) }
+  mark_words(dee, "who", "has", "Place")
+  mark_words(ben, "Dr", "1998", "Time")
+  mark_words(dee, "this", "week", "Time")
+  expect dee.texts(css("mark")) == ["who has", "this week"]
+  expect ben.count(css("mark")) == 1
+}

@@ -39,6 +39,7 @@ h1, h2, h3 { overflow-wrap: anywhere; }
   grid-template-columns: minmax(0, 1fr);
   gap: 1.25rem;
   max-width: 76rem;
+  outline: none;
   margin-inline: auto;
   padding: 1.5rem clamp(0.75rem, 3vw, 1.5rem) 4rem;
 }

@@ -1,10 +1,19 @@
 // One person's turn. These views are given that person's sheets and nobody else's.
 import icons { Icon }
+import extra/undo
+import widgets/shortcuts { Command }
 import ../rules/round { Plan, Sheet }
-import ../rules/spans { Span }
+import ../rules/spans { Marks, Span }
 import ../rules/words
 import ./labels { LabelChip }
 import ./marker { Marker }
+
+type TurnKey = undo | finish
+
+const commands: List<Command<TurnKey>> = [
+  Command { id: :undo, label: "Undo", keys: "mod+z" },
+  Command { id: :finish, label: "Finish the passage", keys: "mod+enter" },
+]
 
 pub view Turn(plan: Plan, name: Str, sheets: [Sheet], on.save: (Size, Sheet), on.leave) {
   var passage: Size = sheets.find_where(sheet => not sheet.is_finished) else 0
@@ -14,16 +23,27 @@ pub view Turn(plan: Plan, name: Str, sheets: [Sheet], on.save: (Size, Sheet), on
 
   fn save(take changed: Sheet) { on.save((@passage, changed)) }
 
-  fn mark(span: Span) {
-    var changed = @sheet
-    changed.marks.put(span)
-    save(changed)
+  // The history only applies while the page still shows what it last led to. That stops being true
+  // on another passage, or when another tab has changed this one.
+  var history = undo.History<Marks>.new()
+  var latest: (Size, Marks)? = none
+  live can_undo = @history.can_undo() and @latest == some((@passage, @sheet.marks))
+
+  fn save_marks(take marks: Marks) {
+    @latest = (@passage, marks)
+    save(Sheet { ..@sheet, marks })
   }
 
-  fn erase(area: Span) {
-    var changed = @sheet
-    changed.marks.erase(area)
-    save(changed)
+  fn change_marks(make_change: fn(edit Marks)) {
+    if not @can_undo { @history.clear() }
+    var marks = @sheet.marks
+    @history.change(edit marks, make_change)
+    save_marks(marks)
+  }
+
+  fn undo_change() {
+    var marks = @sheet.marks
+    if @can_undo and @history.undo(edit marks) { save_marks(marks) }
   }
 
   fn finish() {
@@ -32,7 +52,16 @@ pub view Turn(plan: Plan, name: Str, sheets: [Sheet], on.save: (Size, Sheet), on
     @passage = next else @passage
   }
 
-  <main class="screen">
+  var listener = shortcuts.Listener()
+
+  fn press(key: KeyEvent) {
+    match @listener.press(key, commands) else return {
+      :undo => undo_change()
+      :finish => if not key.repeat { finish() }
+    }
+  }
+
+  <main class="screen" tabindex="-1" on.keydown={press(event)}>
     <header class="row">
       <hgroup>
         <h1>"{name}’s turn"</h1>
@@ -56,17 +85,21 @@ pub view Turn(plan: Plan, name: Str, sheets: [Sheet], on.save: (Size, Sheet), on
           text={@text}
           marks={@sheet.marks}
           labels={plan.labels}
-          on.mark={mark(value)}
-          on.erase={erase(value)}
+          on.mark={change_marks(marks => marks.put(value))}
+          on.erase={change_marks(marks => marks.erase(value))}
         />
         <footer class="row">
+          <button class="ghost" disabled={not @can_undo} on.click={undo_change()}>
+            <Icon name={icons.undo_2}/>"Undo"
+          </button>
           if @sheet.is_finished {
             <span class="status success end">"Finished"</span>
             <button on.click={save(Sheet { ..@sheet, is_finished: false })}>
               "Mark as unfinished"
             </button>
           } else {
-            <button class="primary end" on.click={finish()}>
+            // The second half of a double click would finish the next passage unread.
+            <button class="primary end" on.click={if event.click_count < 2 { finish() }}>
               <Icon name={icons.check}/>"Finish passage"
             </button>
           }
@@ -115,5 +148,10 @@ view Guidelines(plan: Plan) {
         <LabelChip labels={plan.labels} label={at}/><p class="guideline">{label.guideline}</p>
       </div>
     }
+    <details class="wide-only">
+      <summary>"Keyboard"</summary>
+      <shortcuts.Sheet commands={marker.commands(plan.labels)}/>
+      <shortcuts.Sheet commands={commands}/>
+    </details>
   </aside>
 }

@@ -34,3 +34,26 @@ test "two people can take their turns at once in two tabs" {
   expect dee.texts(css("mark")) == ["who has", "this week"]
   expect ben.count(css("mark")) == 1
 }
+
+test "a double click finishes one passage, and so does the shortcut" {
+  tab = dees_turn()
+  tab.double_click("Finish passage")
+  expect tab.is_visible("Passage 2 of 6")
+  tab.press("ctrl+enter")
+  expect tab.is_visible("Passage 3 of 6")
+}
+
+test "Undo brings back a mark that was covered, but never on another passage" {
+  tab = dees_turn()
+  mark_words(tab, "Priya", "Nair", "Person")
+  mark_words(tab, "Dr", "who", "Place")
+  expect tab.texts(css("mark")) == ["Dr Priya Nair, who"]
+  tab.click("Passage 2")
+  tab.press("ctrl+z")
+  expect tab.is_disabled("Undo") and tab.count(css("mark")) == 0
+  tab.click("Passage 1")
+  tab.press("ctrl+z")
+  expect tab.texts(css("mark")) == ["Priya Nair"]
+  tab.click("Undo")
+  expect tab.is_disabled("Undo") and tab.count(css("mark")) == 0
+}

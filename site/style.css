@@ -45,6 +45,7 @@ h1, h2, h3 { overflow-wrap: anywhere; }
 }
 
 .paper {
+  --background: var(--card);
   padding: clamp(1rem, 3vw, 1.5rem);
   border: 1px solid var(--border);
   border-radius: 0.75rem;
@@ -72,3 +73,7 @@ h1, h2, h3 { overflow-wrap: anywhere; }
 }
 
 .legend { --gap: 0.4rem; }
+
+.panel { display: grid; grid-template-columns: minmax(0, 1fr); gap: 1.25rem; margin: 0; padding: 0; }
+.spread { justify-content: space-between; }
+.ruled { display: grid; gap: 0.25rem; padding-top: 0.9rem; border-top: 1px solid var(--border); }

@@ -6,6 +6,7 @@ import ./rules/study { Study }
 import ./shelf
 import ./views/home { Home }
 import ./views/lobby { Lobby }
+import ./views/meeting { Meeting }
 import ./views/turn { Turn }
 
 claim before shelf.delete(_) { dialog.confirm returned true }
@@ -30,7 +31,9 @@ view StudyScreen(study: Study) {
   // This isn't saved, so whoever opens the page next doesn't land in someone else's turn.
   var turn: Size? = none
 
-  if @turn is some(person) {
+  if study.minutes is some(minutes) {
+    <Meeting round={study.round} minutes={minutes}/>
+  } else if @turn is some(person) {
     <Turn
       plan={study.round.plan}
       name={study.round.plan.people[person]}

@@ -39,9 +39,13 @@ const stories: List<Story> = [
   Story {
     text: "Mayor Ines Okafor told the Harbour Trust on Monday that the ferry to Skerry Island will run again next spring.",
     marks: [
-      ("Mayor Ines Okafor", :person, "A"), ("Ines Okafor", :person, "BC"),
-      ("Harbour Trust", :organisation, "ABC"), ("Monday", :time, "ABC"),
-      ("Skerry Island", :place, "ABC"), ("next spring", :time, "AC"),
+      ("Mayor Ines Okafor", :person, "A"),
+      ("Ines Okafor", :person, "BC"),
+      ("Harbour Trust", :organisation, "AB"),
+      ("the Harbour Trust", :organisation, "C"),
+      ("Monday", :time, "ABC"),
+      ("Skerry Island", :place, "ABC"),
+      ("next spring", :time, "AC"),
     ],
   },
   Story {
@@ -68,7 +72,8 @@ const stories: List<Story> = [
       ("Blue Anchor", :organisation, "A"),
       ("Blue Anchor", :place, "B"),
       ("14 June", :time, "AB"),
-      ("Portmarrow Silver Band", :organisation, "AB"),
+      ("Portmarrow Silver Band", :organisation, "A"),
+      ("Silver Band", :organisation, "B"),
     ],
     finished_by: "AB",
   },
@@ -88,6 +93,12 @@ pub fn marked_study() -> Study {
     }
   }
 
+  example
+}
+
+pub fn meeting() -> Study {
+  var example = marked_study()
+  example.open_meeting()
   example
 }
 

@@ -7,6 +7,12 @@ pub fn example_lobby() -> BrowserTab {
   tab
 }
 
+pub fn example_meeting() -> BrowserTab {
+  tab = open_tab("/")
+  tab.click("See an example meeting")
+  tab
+}
+
 // Dee joins the example, and starts on its first passage.
 pub fn dees_turn() -> BrowserTab {
   tab = example_lobby()

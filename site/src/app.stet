@@ -1,6 +1,7 @@
 import icons { Icon }
 import router
 import widgets/dialog
+import widgets/toasts
 import widgets/tooltips
 import ./rules/study { Study }
 import ./shelf
@@ -24,6 +25,7 @@ view Page() {
     <Home/>
   }
   <dialog.ConfirmDialog/>
+  <toasts.ToastList/>
   <tooltips.Tooltips/>
 }
 

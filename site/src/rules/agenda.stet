@@ -44,6 +44,14 @@ pub fn items_in(passage: Size, readings: [Reading]) -> List<Item> {
   items.sorted_by(item => shared_words(item.group).from)
 }
 
+// The disputes in the order that the meeting takes them, which is one kind at a time.
+pub fn queue(items: [Item]) -> List<Item> {
+  claim is_permutation(result, items.filter(item => item.kind != :unanimous))
+  claim every at in 1..result.size { Int(result[at - 1].kind) <= Int(result[at].kind) }
+
+  items.filter(item => item.kind != :unanimous).sorted_by(item => Int(item.kind))
+}
+
 fn marks_in(reading: Reading) -> List<Mark> {
   reading.marks.spans.map(span => Mark { person: reading.person, span })
 }

@@ -1,6 +1,6 @@
 // What the meeting decided and noted. It's kept apart from the marks that it's about.
 import json { Json }
-import ./agenda { ItemId }
+import ./agenda { Item, ItemId }
 import ./spans { Span }
 
 pub type Ruling = keep(Span) | drop
@@ -61,6 +61,21 @@ pub fn Minutes.reopen(edit self, id: ItemId) {
   }
 
   _ = @rulings.swap_remove(id)
+}
+
+// The first unsettled dispute after `current`, going round to any that were skipped.
+pub fn Minutes.next_open(self, queue: [Item], current: ItemId?) -> ItemId? {
+  start = queue.find_where(item => item.id == current) else 0
+  for step in 0..queue.size {
+    id = queue[(start + step) % queue.size].id
+    if id != current and not @rulings.has(id) { return id }
+  }
+
+  none
+}
+
+pub fn Minutes.open_count(self, items: [Item]) -> Int {
+  items.count(item => not @rulings.has(item.id))
 }
 
 pub fn Minutes.note_on(self, id: ItemId) -> Text { @notes.get(id) else "" }

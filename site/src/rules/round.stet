@@ -2,13 +2,21 @@
 import json { Json }
 import ./agenda { Item }
 import ./agreement { Tally }
-import ./spans { Marks, Reading }
+import ./spans { Marks, Reading, Span }
 import ./words
 
 pub data Label { name: Text = "", guideline: Text = "" }
 
 // Labels, people and passages are known by their positions here, so none is ever removed or moved.
 pub data Plan { title: Text, labels: List<Label>, people: List<Text>, passages: List<Text> }
+
+pub fn Plan.quote(self, passage: Size, span: Span) -> Text {
+  words.quote(words.split(@passages[passage])[span.from..span.to])
+}
+
+pub fn Plan.names(self, people: [Size]) -> Text {
+  if people.is_empty() { "nobody" } else { people.map(person => @people[person]).join(", ") }
+}
 
 // One person's work on one passage. It can be finished with no marks, if there was nothing to mark.
 pub data Sheet { marks: Marks = Marks(), is_finished: Bool = false }

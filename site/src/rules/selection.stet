@@ -8,10 +8,12 @@ pub fn Selection.span(self, label: Size = 0) -> Span {
   Span { from: min(@anchor, @end), to: max(@anchor, @end) + 1, label }
 }
 
+pub fn Selection.of(span: Span) -> Selection { Selection { anchor: span.from, end: span.to - 1 } }
+
 // Picking a marked word picks its whole span, ready to relabel or erase.
 pub fn Selection.at(word: Size, marks: Marks) -> Selection {
   span = marks.at(word) else return Selection { anchor: word, end: word }
-  Selection { anchor: span.from, end: span.to - 1 }
+  Selection.of(span)
 }
 
 pub fn Selection.moved(self, step: Int, word_count: Size, extends: Bool) -> Selection {

@@ -7,6 +7,13 @@
 }
 
 .piece { position: relative; }
+.aside { color: var(--muted-foreground); }
+
+.bar.faded {
+  background: color-mix(in oklab, var(--bar) 25%, var(--card));
+  color: var(--muted-foreground);
+  font-weight: 400;
+}
 
 .bar {
   position: absolute;

@@ -27,8 +27,16 @@ pub fn commands(labels: [Label]) -> List<Command<MarkerKey>> {
   all
 }
 
-pub view Marker(text: [Word], marks: Marks, labels: [Label], on.mark: Span, on.erase: Span) {
-  var selected: Selection? = none
+pub view Marker(
+  text: [Word],
+  marks: Marks,
+  labels: [Label],
+  initial: Span? = none,
+  has_eraser: Bool = true,
+  on.mark: Span,
+  on.erase: Span,
+) {
+  var selected = initial.map(span => Selection.of(span))
   var last_marked: Size? = none
 
   // The word where a mouse's drag began, or where a finger made the first of its two taps.
@@ -80,7 +88,7 @@ pub view Marker(text: [Word], marks: Marks, labels: [Label], on.mark: Span, on.e
   fn take_span(label: Size = 0) -> Span? {
     span = (try @selected.take()).span(label)
     (@last_marked, @drag_start, @first_tap) = (span.to - 1, none, none)
-    Window.focus("marker")
+    Window.focus_match("#marker", 0)
     span
   }
 
@@ -97,11 +105,13 @@ pub view Marker(text: [Word], marks: Marks, labels: [Label], on.mark: Span, on.e
   var listener = shortcuts.Listener()
   live area = @selected?.span()
 
-  <div
-    class="marker"
-    tabindex="-1"
-    on.keydown={if @listener.press(event, commands(labels)) is some(key) { run(key) }}
-  >
+  fn press_key(pressed: KeyEvent) {
+    // With nothing selected, Escape is left to close a dialog.
+    if pressed.key == "Escape" and @selected is none { return }
+    if @listener.press(pressed, commands(labels)) is some(key) { run(key) }
+  }
+
+  <div class="marker" tabindex="-1" on.keydown={press_key(event)}>
     <div id="marker" role="application" aria-label="Words to mark" tabindex="0" autofocus>
       <MarkedText text={text} marked={marks.spans} labels={labels}>
         view word(at) {
@@ -117,11 +127,25 @@ pub view Marker(text: [Word], marks: Marks, labels: [Label], on.mark: Span, on.e
         }
       </MarkedText>
     </div>
-    <Pens text={text} marks={marks} labels={labels} area={@area} on.pick={run(value)}/>
+    <Pens
+      text={text}
+      marks={marks}
+      labels={labels}
+      area={@area}
+      has_eraser={has_eraser}
+      on.pick={run(value)}
+    />
   </div>
 }
 
-view Pens(text: [Word], marks: Marks, labels: [Label], area: Span?, on.pick: MarkerKey) {
+view Pens(
+  text: [Word],
+  marks: Marks,
+  labels: [Label],
+  area: Span?,
+  has_eraser: Bool,
+  on.pick: MarkerKey,
+) {
   <div class="pens">
     <p class="muted" role="status">
       if area is some(span) {
@@ -145,7 +169,12 @@ view Pens(text: [Word], marks: Marks, labels: [Label], area: Span?, on.pick: Mar
         </button>
       }
       can_erase = area is some(span) and marks.spans.any(other => other.overlaps(span))
-      <button class="ghost" disabled={not can_erase} on.click={on.pick(:erase)}>
+      <button
+        class="ghost"
+        hidden={marks.spans.is_empty()}
+        disabled={not can_erase}
+        on.click={on.pick(:erase)}
+      >
         <Icon name={icons.eraser}/>"Erase"
       </button>
     </div>

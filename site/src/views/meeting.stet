@@ -1,34 +1,64 @@
 // The meeting, which goes from the scores to the disputes and then to what was agreed.
 import widgets/tabs
+import ../rules/agenda { Item, ItemId }
 import ../rules/minutes { Minutes }
 import ../rules/round { Round }
 import ./labels { Legend }
 import ./lanes { Lanes }
+import ./queue { Queue }
 import ./scores { Scores }
 
 table Part | title: Str {
   scores   | "Agreement"
+  disputes | "Disputes"
   marks    | "Marks"
 }
 
 pub view Meeting(round: Round, minutes: Minutes) {
   var part = Part.scores
+  var current: ItemId? = none
   live items = round.items()
+  live disputes = agenda.queue(@items)
+  live settled = @disputes.size - minutes.open_count(@disputes)
+
+  // Starts on the first of these that's unsettled, or on the first if they all are.
+  fn discuss(among: [Item]) {
+    @current = minutes.next_open(among, none)
+    if @current is none { @current = among.first()?.id }
+    @part = :disputes
+  }
+
+  fn show(chosen: Part) {
+    if chosen == :disputes and @current is none { discuss(@disputes) } else { @part = chosen }
+  }
 
   <main class="screen">
-    <h1>{round.plan.title}</h1>
+    <header class="row spread">
+      <h1>{round.plan.title}</h1>
+      if not @disputes.is_empty() {
+        <label class="muted">
+          "{@settled} of {@disputes.size.with_noun("dispute", "disputes")} settled"
+          <progress value={@settled} max={@disputes.size}></progress>
+        </label>
+      }
+    </header>
     <tabs.Tabs
       id="parts"
       aria-label="The meeting"
       items={Part.all}
       selected={@part}
-      on.select={@part = value}
+      on.select={show(value)}
     >
       view label(each) { {each.title} }
     </tabs.Tabs>
     <tabs.Panel id="parts" class="panel">
       match @part {
-        :scores => <Scores round={round} items={@items}/>
+        :scores => <Scores
+          round={round}
+          items={@items}
+          on.discuss={discuss(@disputes.filter(item => item.kind == value))}
+        />
+        :disputes => <Queue round={round} minutes={minutes} items={@items} current={edit @current}/>
         :marks => <OriginalMarks round={round}/>
       }
     </tabs.Panel>
@@ -43,12 +73,9 @@ view OriginalMarks(round: Round) {
     </header>
     for passage in 0..round.plan.passages.size {
       readings = round.readings(passage, round.everyone())
-      names = readings.map(reading => round.plan.people[reading.person])
+      names = round.plan.names(readings.map(reading => reading.person))
       <article class="ruled">
-        <small class="muted">
-          "Passage {passage + 1} · finished by "
-          if names.is_empty() { "nobody" } else { {names.join(", ")} }
-        </small>
+        <small class="muted">"Passage {passage + 1} · finished by {names}"</small>
         <Lanes plan={round.plan} passage={passage} readings={readings}/>
       </article>
     }

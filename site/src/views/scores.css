@@ -1,5 +1,7 @@
 .summary { display: grid; grid-template-columns: 1.3fr 1fr 1fr 1fr; gap: 1rem; }
 .tile { display: grid; align-content: start; justify-content: stretch; gap: 0.2rem; padding-block: 1rem; text-align: start; }
+.tile strong { display: flex; align-items: center; justify-content: space-between; }
+button.tile:enabled:hover { border-color: var(--foreground); }
 .figure { font: 700 2.6rem / 1.1 var(--font-heading); font-variant-numeric: lining-nums; }
 
 .verdict-reliable { --tone: var(--success); }

@@ -1,5 +1,6 @@
 // How well the team agreed: overall, for each label, and between each two people.
 import fields
+import icons { Icon }
 import extra/data_table { column }
 import ../rules/agenda { Item }
 import ../rules/agreement { Tally, alpha_text, verdict_on }
@@ -7,7 +8,7 @@ import ../rules/round { Label, Round }
 import ./labels { LabelChip }
 import ./lobby
 
-pub view Scores(round: Round, items: [Item]) {
+pub view Scores(round: Round, items: [Item], on.discuss: agenda.Kind) {
   live tally = round.tally(round.everyone())
   live alpha = @tally.overall()?.alpha()
 
@@ -27,11 +28,14 @@ pub view Scores(round: Round, items: [Item]) {
       </small>
     </section>
     for kind in agenda.dispute_kinds {
-      <div class="paper tile">
-        <strong>{kind.plural}</strong>
-        <span class="figure">{items.count(item => item.kind == kind)}</span>
+      count = items.count(item => item.kind == kind)
+      <button class="plain paper tile" disabled={count == 0} on.click={on.discuss(kind)}>
+        <strong>
+          {kind.plural} if count > 0 { <Icon name={icons.arrow_right}/> }
+        </strong>
+        <span class="figure">{count}</span>
         <small class="muted">{kind.meaning}</small>
-      </div>
+      </button>
     }
   </div>
   <section class="paper stack" id="by-label">
@@ -76,7 +80,7 @@ view LabelTable(labels: [Label], tally: Tally, items: [Item]) {
     column("verdict", "Verdict", has_data: false),
     column("observed", "Matched"),
     column("chance", "By chance"),
-    column("disputes", "Disputes"),
+    column("disputes", "In dispute"),
   ]
   live table = data_table.table(@rows, row => "{row.label}", @columns, is_paged: false)
 

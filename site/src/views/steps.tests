@@ -32,3 +32,15 @@ pub fn mark_words(tab: BrowserTab, first: Str, last: Str, label: Str) {
 pub fn marked_as(tab: BrowserTab, label: Str) -> List<Text> {
   tab.texts(css("mark[data-label={label}]"))
 }
+
+pub fn example_disputes() -> BrowserTab {
+  tab = example_meeting()
+  tab.click("Disputes")
+  tab
+}
+
+// Opens a dispute from the queue, and picks the choice that shows this text.
+pub fn settle_as(tab: BrowserTab, dispute: Str, choice: Str) {
+  tab.click(dispute)
+  tab.click(css(".choice", showing: choice))
+}

@@ -1,0 +1,72 @@
+import test_tabs { css }
+import ./steps { example_disputes, example_meeting, mark_words, settle_as }
+
+with test_tabs
+
+test "each choice says who read it that way" {
+  tab = example_disputes()
+  tab.click("this week")
+  expect tab.texts(css(".choice > *"))
+    == ["“this week”", "Time", "Amara, Chloé", "Leave it unmarked", "Ben"]
+}
+
+test "settling every dispute leaves the scores and the marks as they were" {
+  tab = example_meeting()
+  figures = tab.texts(css(".figure, tbody tr"))
+  tab.click("Marks")
+  bars = tab.count(css(".bar"))
+  tab.click("Disputes")
+  for done in 1..=12 {
+    tab.click(css(".choice:last-child"))
+    if done < 12 { tab.click("Next dispute") }
+  }
+
+  expect tab.is_visible("12 of 12 disputes settled")
+  tab.click("Agreement")
+  expect tab.texts(css(".figure, tbody tr")) == figures
+  tab.click("Marks")
+  expect tab.count(css(".bar")) == bars
+}
+
+test "a choice that overlaps an agreed span is closed until that's reopened" {
+  tab = example_disputes()
+  settle_as(tab, "University of Kelby", "Amara")
+  tab.click("Kelby")
+  expect tab.is_visible("That overlaps “University of Kelby”, which is already agreed.")
+  expect tab.is_disabled(css(".choice", showing: "Ben"))
+  for target in [css(".entry", showing: "University"), "Reopen", "Kelby"] { tab.click(target) }
+  expect tab.is_enabled(css(".choice", showing: "Ben"))
+}
+
+test "the meeting's own span has to touch the dispute and keep clear of agreed ones" {
+  tab = example_disputes()
+  tab.click("this week")
+  tab.click("Mark it another way")
+  mark_words(tab, "who", "has", "Time")
+  expect tab.is_visible("Include at least one word of “this week”.")
+  mark_words(tab, "1998", "week", "Time")
+  expect tab.is_visible("That overlaps “1998”, which is already agreed.")
+  mark_words(tab, "retires", "week", "Time")
+  expect tab.texts(css(".choice[aria-pressed=true] > *"))
+    == ["“retires this week”", "Time", "The meeting"]
+}
+
+test "a half-written note stays with its own dispute, through a reload" {
+  tab = example_disputes()
+  tab.type("What should they add?", "Leave out ")
+  tab.click("Next dispute")
+  expect tab.value("What should they add?") == ""
+  tab.reload()
+  tab.click("Disputes")
+  expect tab.value("What should they add?") == "Leave out "
+}
+
+test "Escape first lets go of the words, and then leaves the dispute unsettled" {
+  tab = example_disputes()
+  tab.click("Mark it another way")
+  expect tab.texts(css(".selected")) == ["Dr", "Priya", "Nair"]
+  tab.press("escape")
+  expect tab.count(css(".selected")) == 0 and tab.is_visible("Cancel")
+  tab.press("escape")
+  expect not tab.is_visible("Cancel") and tab.is_visible("0 of 12 disputes settled")
+}

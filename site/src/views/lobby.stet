@@ -3,6 +3,7 @@ import avatar { Avatar }
 import icons { Icon }
 import unicode
 import widgets/dialog
+import ../rules/report
 import ../rules/round { Round }
 import ../shelf
 
@@ -89,7 +90,7 @@ view MeetingDoor(round: Round) {
     skip if running
 
     warning = "Everyone's marks will be shown, and nobody can mark any more."
-    detail = ([warning] + left_out(round)).join(" ")
+    detail = ([warning] + report.left_out(round)).join(" ")
     if await dialog.confirm("Open the meeting?", detail, accept: "Show the marks") {
       shelf.change(study => study.open_meeting())
     }
@@ -110,17 +111,4 @@ view MeetingDoor(round: Round) {
       <Icon name={icons.eye}/>"Open the meeting"
     </button>
   </section>
-}
-
-// A sentence for each person who hasn't finished.
-pub fn left_out(round: Round) -> List<Text> {
-  var sentences = List<Text>()
-  for person, name in round.plan.people {
-    unfinished = round.plan.passages.size - round.finished_count(person)
-    if unfinished == 0 { continue }
-    count = unfinished.with_noun("unfinished passage", "unfinished passages")
-    sentences.push("{name}’s comparison leaves out {count}.")
-  }
-
-  sentences
 }

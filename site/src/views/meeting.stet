@@ -5,12 +5,14 @@ import ../rules/minutes { Minutes }
 import ../rules/round { Round }
 import ./labels { Legend }
 import ./lanes { Lanes }
+import ./outcome { Outcome }
 import ./queue { Queue }
 import ./scores { Scores }
 
 table Part | title: Str {
   scores   | "Agreement"
   disputes | "Disputes"
+  outcome  | "Outcome"
   marks    | "Marks"
 }
 
@@ -58,7 +60,19 @@ pub view Meeting(round: Round, minutes: Minutes) {
           items={@items}
           on.discuss={discuss(@disputes.filter(item => item.kind == value))}
         />
-        :disputes => <Queue round={round} minutes={minutes} items={@items} current={edit @current}/>
+        :disputes => <Queue
+          round={round}
+          minutes={minutes}
+          items={@items}
+          current={edit @current}
+          on.done={@part = :outcome}
+        />
+        :outcome => <Outcome
+          round={round}
+          minutes={minutes}
+          items={@items}
+          on.discuss={discuss(value)}
+        />
         :marks => <OriginalMarks round={round}/>
       }
     </tabs.Panel>

@@ -4,9 +4,9 @@ import icons { Icon }
 import extra/data_table { column }
 import ../rules/agenda { Item }
 import ../rules/agreement { Tally, alpha_text, verdict_on }
+import ../rules/report
 import ../rules/round { Label, Round }
 import ./labels { LabelChip }
-import ./lobby
 
 pub view Scores(round: Round, items: [Item], on.discuss: agenda.Kind) {
   live tally = round.tally(round.everyone())
@@ -49,7 +49,7 @@ pub view Scores(round: Round, items: [Item], on.discuss: agenda.Kind) {
     <h2>"Between each two people"</h2>
     <PairTable round={round}/>
     <small class="muted">
-      "Two people are compared on the passages that both finished. {lobby.left_out(round).join(" ")}"
+      "Two people are compared on the passages that both finished. {report.left_out(round).join(" ")}"
     </small>
   </section>
 }

@@ -1,0 +1,100 @@
+// How the meeting ends: the agreed labels, and the notes for the guidelines.
+import browser
+import icons { Icon }
+import ../rules/agenda { Item }
+import ../rules/minutes { Minutes }
+import ../rules/report
+import ../rules/round { Plan, Round }
+import ../rules/words
+import ../shelf
+import ./labels { LabelChip }
+import ./marked_text { MarkedText }
+
+pub view Outcome(round: Round, minutes: Minutes, items: [Item], on.discuss: List<Item>) {
+  live unsettled = minutes.open_count(items)
+
+  fn download(name: Str, text: Str) { Files.download(File([text], "{round.plan.title} - {name}")) }
+
+  <section class="paper row spread">
+    <div>
+      if @unsettled == 0 {
+        <h2 class="success">"Everything is settled"</h2>
+        <p class="muted">"Take the notes back to your guidelines."</p>
+      } else {
+        <h2>"{@unsettled.with_noun("dispute is", "disputes are")} still open"</h2>
+        <p class="muted">"Open disputes are left out of the agreed labels."</p>
+      }
+    </div>
+    <div class="row">
+      <button on.click={download("minutes.md", report.minutes_text(round, minutes))}>
+        <Icon name={icons.download}/>"Minutes"
+      </button>
+      <button on.click={download("agreed.jsonl", report.agreed_lines(round, minutes))}>
+        <Icon name={icons.download}/>"Labels as JSON"
+      </button>
+    </div>
+  </section>
+  <div class="outcome">
+    <AgreedLabels round={round} minutes={minutes} items={items} on.discuss={on.discuss(value)}/>
+    <Notes plan={round.plan} minutes={minutes} items={items}/>
+  </div>
+}
+
+view AgreedLabels(round: Round, minutes: Minutes, items: [Item], on.discuss: List<Item>) {
+  live compared = round.compared(round.everyone())
+
+  <section class="paper stack">
+    <h2>"The agreed labels"</h2>
+    for passage, text in round.plan.passages key passage {
+      open = items.filter(item => item.id.passage == passage and not minutes.rulings.has(item.id))
+      <article class="ruled">
+        <small class="row spread muted">
+          "Passage {passage + 1}"
+          if not @compared.has(passage) {
+            <span>"Left out, since fewer than two people finished it"</span>
+          } else if not open.is_empty() {
+            <button
+              class="link"
+              aria-label="{open.size} to settle in passage {passage + 1}"
+              on.click={on.discuss(open)}
+            >
+              "{open.size} to settle"
+            </button>
+          }
+        </small>
+        <MarkedText
+          text={words.split(text)}
+          marked={minutes.agreed(passage)}
+          labels={round.plan.labels}
+        />
+      </article>
+    }
+  </section>
+}
+
+view Notes(plan: Plan, minutes: Minutes, items: [Item]) {
+  live notes = report.notes(plan, minutes, items)
+
+  <section class="paper stack notes">
+    <h2>"Notes for the guidelines"</h2>
+    if @notes.is_empty() {
+      <p class="muted">"Notes that you write on disputes are gathered here."</p>
+    }
+    for at, note in @notes key at {
+      <div class="ruled note">
+        <div class="row legend">
+          for label in note.labels { <LabelChip labels={plan.labels} label={label}/> }
+        </div>
+        <p>{note.text}</p>
+        <small class="muted">{note.example}</small>
+      </div>
+    }
+    <label class="ruled">
+      "Anything else?"
+      <textarea
+        value={minutes.general_note}
+        on.input={shelf.change(study => study.set_note(none, value))}
+      ></textarea>
+    </label>
+  </section>
+}

@@ -64,7 +64,7 @@ test "a half-written note stays with its own dispute, through a reload" {
 test "Escape first lets go of the words, and then leaves the dispute unsettled" {
   tab = example_disputes()
   tab.click("Mark it another way")
-  expect tab.texts(css(".selected")) == ["Dr", "Priya", "Nair"]
+  expect tab.texts(css(".selected")) == ["Dr", "Priya", "Nair"] and not tab.is_visible("Erase")
   tab.press("escape")
   expect tab.count(css(".selected")) == 0 and tab.is_visible("Cancel")
   tab.press("escape")

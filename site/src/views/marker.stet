@@ -171,7 +171,7 @@ view Pens(
       can_erase = area is some(span) and marks.spans.any(other => other.overlaps(span))
       <button
         class="ghost"
-        hidden={marks.spans.is_empty()}
+        hidden={not has_eraser}
         disabled={not can_erase}
         on.click={on.pick(:erase)}
       >

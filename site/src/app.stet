@@ -8,6 +8,7 @@ import ./shelf
 import ./views/home { Home }
 import ./views/lobby { Lobby }
 import ./views/meeting { Meeting }
+import ./views/setup { Setup }
 import ./views/turn { Turn }
 
 claim before shelf.delete(_) { dialog.confirm returned true }
@@ -18,6 +19,8 @@ view Page() {
   </header>
   if shelf.opened is some(entry) {
     <StudyScreen key={entry.id} study={entry.study}/>
+  } else if router.query("new") is not none {
+    <Setup/>
   } else {
     if router.query("study") is not none {
       <p class="alert warning" role="alert">"That study isn't saved in this browser."</p>

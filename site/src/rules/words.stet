@@ -35,6 +35,10 @@ fn is_inside_word(characters: [Str], roles: [Role], at: Int) -> Bool {
   }
 }
 
+pub fn has_any(passage: Str) -> Bool {
+  unicode.graphemes(passage).any(character => role_of(character) != :gap)
+}
+
 pub fn split(passage: Str) -> List<Word> {
   characters = unicode.graphemes(passage).list()
   roles = characters.map(character => role_of(character))

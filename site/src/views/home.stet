@@ -17,6 +17,7 @@ pub view Home() {
         "Find out before you divide up the labelling. Take turns marking the same passages, unseen by each other. Then meet, and settle the differences one kind at a time."
       </p>
       <div class="row">
+        <a class="button primary" href="?new">"Set up a study"</a>
         <button on.click={shelf.add(example.meeting())}>"See an example meeting"</button>
         <button on.click={shelf.add(example.marked_study())}>"Take a turn in the example"</button>
       </div>

@@ -1,0 +1,28 @@
+test "blank rows and wordless lines are dropped" {
+  plan = Draft {
+    people: [" Ana", "Ben", " "],
+    labels: [Label {}, Label { name: " Red " }],
+    text: " One.\r\n\n* * *\nTwo",
+  }.plan()
+
+  expect plan == Plan {
+    title: "Untitled study",
+    people: ["Ana", "Ben"],
+    labels: [Label { name: "Red" }],
+    passages: ["One.", "Two"],
+  }
+
+  expect problems(plan).is_empty()
+}
+
+test "names can't differ by case alone, and a guideline needs its label" {
+  draft = Draft {
+    people: ["Zoë", "ZOË"],
+    labels: [Label { name: "a" }, Label { name: "A" }],
+    text: "Hi",
+  }
+
+  expect problems(draft.plan()) == ["Two people are called “ZOË”.", "Two labels are called “A”."]
+  nameless = Draft { ..draft, labels: [Label { guideline: "Anything red." }] }
+  expect problems(nameless.plan()).has("A guideline has no label's name beside it.")
+}

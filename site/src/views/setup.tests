@@ -1,0 +1,51 @@
+import test_tabs { css, open_tab }
+import ./steps { word }
+
+with test_tabs
+
+test "an empty form says all that's missing, and a half-filled one is kept" {
+  tab = open_tab("/")
+  for target in ["Set up a study", "Start taking turns"] { tab.click(target) }
+  expect tab.is_visible(
+    "Name at least two people. Add at least one label. Add at least one passage."
+  )
+  tab.click("Add a label")
+  tab.type("Label 3", "Mood")
+  tab.click("Remove label 1")
+  tab.reload()
+  expect tab.value("Label 2") == "Mood"
+}
+
+test "a file's lines are added to the passages, unless it isn't text" {
+  tab = open_tab("/?new")
+  tab.type("Passages", "One")
+  tab.add_file("more.txt", "text/plain", "Two\n\nThree\n".bytes)
+  tab.add_file("photo.jpg", "image/jpeg", [0xff, 0xd8, 0xff])
+  tab.drop_files(css(".drop-zone"), ["more.txt", "photo.jpg"])
+  expect tab.is_visible("3 passages, one to a line") and tab.is_visible("That isn't a text file.")
+}
+
+test "two people who mark alike go from the form to a meeting with nothing to dispute" {
+  tab = open_tab("/?new")
+  tab.type("People", "Ana, Ben")
+  tab.type("Label 1", "Animal")
+  tab.type("Passages", "The cat sat.")
+  tab.click("Start taking turns")
+  for name in ["Ana", "Ben"] {
+    expect tab.is_disabled("Open the meeting")
+    for target in [
+      "Take {name}’s turn",
+      word("cat"),
+      "Label as Animal",
+      "Finish passage",
+      "End my turn",
+    ] {
+      tab.click(target)
+    }
+  }
+
+  for target in ["Open the meeting", "Show the marks"] { tab.click(target) }
+  expect tab.texts(css(".figure")) == ["1.00", "0", "0", "0"]
+  for target in ["Disputes", "See the outcome"] { tab.click(target) }
+  expect tab.is_visible("Everything is settled") and tab.texts(css("mark")) == ["cat"]
+}

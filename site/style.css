@@ -16,6 +16,7 @@ h2 { font: 700 1.3rem / 1.25 var(--font-heading); }
 h1, h2, h3 { overflow-wrap: anywhere; }
 
 .top-bar {
+  justify-content: space-between;
   display: flex;
   align-items: center;
   gap: 0.5rem;

@@ -9,6 +9,7 @@ import ./views/home { Home }
 import ./views/lobby { Lobby }
 import ./views/meeting { Meeting }
 import ./views/setup { Setup }
+import ./views/study_menu { StudyMenu }
 import ./views/turn { Turn }
 
 claim before shelf.delete(_) { dialog.confirm returned true }
@@ -16,6 +17,7 @@ claim before shelf.delete(_) { dialog.confirm returned true }
 view Page() {
   <header class="top-bar">
     <a class="wordmark" href="?"><Icon name={icons.highlighter}/>"Coding Agreement Meeting"</a>
+    if shelf.opened is some(entry) { <StudyMenu study={entry.study}/> }
   </header>
   if shelf.opened is some(entry) {
     <StudyScreen key={entry.id} study={entry.study}/>

@@ -1,6 +1,7 @@
 // A study as it's typed into the form, and what has to be mended before it can begin.
 import json { Json }
 import unicode
+import ./report { Note }
 import ./round { Label, Plan }
 import ./words
 
@@ -13,6 +14,34 @@ pub data Draft {
 }
 
 pub Draft is Json
+
+pub fn Draft.of(plan: Plan) -> Draft {
+  Draft {
+    title: "{plan.title} (copy)",
+    people: plan.people,
+    labels: plan.labels,
+    text: plan.passages.join("\n"),
+  }
+}
+
+// Each note joins the guidelines of the labels that it was about. The passages have been discussed,
+// so the next round needs fresh ones.
+pub fn Draft.following(plan: Plan, notes: [Note]) -> Draft {
+  var labels = plan.labels
+  for note in notes {
+    for label in note.labels {
+      labels[label].guideline = trimmed("{labels[label].guideline}\n{note.text}")
+    }
+  }
+
+  Draft { title: next_title(plan.title), people: plan.people, labels }
+}
+
+fn next_title(title: Str) -> Text {
+  (name, rest) = title.cut_text(", round ")
+  number = u16.of(rest?.to_int() else -1) else return "{title}, round 2"
+  "{name}, round {Int(number) + 1}"
+}
 
 // Blank rows, and lines that have no words, are dropped.
 pub fn Draft.plan(self) -> Plan {

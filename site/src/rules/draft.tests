@@ -26,3 +26,6 @@ test "names can't differ by case alone, and a guideline needs its label" {
   nameless = Draft { ..draft, labels: [Label { guideline: "Anything red." }] }
   expect problems(nameless.plan()).has("A guideline has no label's name beside it.")
 }
+
+expect next_title("Cats, round 9") == "Cats, round 10"
+expect next_title("Cats, round ones") == "Cats, round ones, round 2"

@@ -2,6 +2,7 @@
 import browser
 import icons { Icon }
 import ../rules/agenda { Item }
+import ../rules/draft { Draft }
 import ../rules/minutes { Minutes }
 import ../rules/report
 import ../rules/round { Plan, Round }
@@ -9,11 +10,16 @@ import ../rules/words
 import ../shelf
 import ./labels { LabelChip }
 import ./marked_text { MarkedText }
+import ./setup
 
 pub view Outcome(round: Round, minutes: Minutes, items: [Item], on.discuss: List<Item>) {
   live unsettled = minutes.open_count(items)
 
   fn download(name: Str, text: Str) { Files.download(File([text], "{round.plan.title} - {name}")) }
+
+  fn plan_next_round() {
+    setup.start_from(Draft.following(round.plan, report.notes(round.plan, minutes, items)))
+  }
 
   <section class="paper row spread">
     <div>
@@ -31,6 +37,9 @@ pub view Outcome(round: Round, minutes: Minutes, items: [Item], on.discuss: List
       </button>
       <button on.click={download("agreed.jsonl", report.agreed_lines(round, minutes))}>
         <Icon name={icons.download}/>"Labels as JSON"
+      </button>
+      <button class.primary={@unsettled == 0} on.click={plan_next_round()}>
+        "Plan the next round"
       </button>
     </div>
   </section>

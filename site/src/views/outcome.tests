@@ -26,3 +26,18 @@ test "the outcome has what was unanimous or settled, with the notes, and both ca
   tab.click("1 to settle in passage 1")
   expect tab.is_visible("Label clash in passage 1")
 }
+
+test "the next round has the notes in its guidelines, and replaces a draft only after asking" {
+  tab = example_disputes()
+  tab.click("Portmarrow")
+  tab.type("What should they add?", "A team isn't a place.")
+  for target in ["This study", "Edit a copy of the setup"] { tab.click(target) }
+  expect tab.is_visible("6 passages, one to a line")
+  tab.back()
+  for target in ["Outcome", "Plan the next round", "Replace"] { tab.click(target) }
+  expect tab.value("Title") == "Names in the Portmarrow Gazette, round 2"
+  expect tab.value("Guideline 1") == "The name of a person."
+  expect tab.value("Guideline 2") == "A company, club or public body.\nA team isn't a place."
+  expect tab.value("Guideline 3").ends_with("map.\nA team isn't a place.")
+  expect tab.value("Passages") == ""
+}

@@ -1,8 +1,10 @@
 // The form for a new study. It's saved as it's typed, so it can be left half filled.
 import icons { Icon }
+import router
 import storage
 import uploads
 import widgets/combobox
+import widgets/dialog
 import widgets/toasts
 import ../rules/draft { Draft }
 import ../rules/round { Label }
@@ -11,6 +13,18 @@ import ../shelf
 import ./labels { hue_of }
 
 live saved = storage.slot("draft", Draft {})
+
+pub action start_from(prepared: Draft) {
+  skip if running
+
+  if @saved.value != Draft {} and @saved.value != prepared {
+    detail = "You began setting up another study, and haven't started it."
+    if not await dialog.confirm("Replace your draft?", detail, accept: "Replace") { return }
+  }
+
+  @saved.set(prepared)
+  router.push("?new")
+}
 
 pub view Setup() {
   var has_tried = false

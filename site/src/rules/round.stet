@@ -14,6 +14,11 @@ pub fn Plan.quote(self, passage: Size, span: Span) -> Text {
   words.quote(words.split(@passages[passage])[span.from..span.to])
 }
 
+pub fn Plan.fits(self, passage: Size, marked: [Span]) -> Bool {
+  word_count = words.split(@passages.get(passage) else return false).size
+  marked.all(span => span.to <= word_count and span.label < @labels.size)
+}
+
 pub fn Plan.names(self, people: [Size]) -> Text {
   if people.is_empty() { "nobody" } else { people.map(person => @people[person]).join(", ") }
 }
@@ -40,6 +45,10 @@ pub fn Round.set_sheet(edit self, person: Size, passage: Size, sheet: Sheet) {
   }
 
   @sheets[(person, passage)] = sheet
+}
+
+pub fn Round.sheets_fit(self) -> Bool {
+  @sheets.all((key, sheet) => key.0 < @plan.people.size and @plan.fits(key.1, sheet.marks.spans))
 }
 
 pub fn Round.add_person(edit self, name: Str) { @plan.people.push(name) }

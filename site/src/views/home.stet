@@ -1,9 +1,12 @@
 // The first screen, which shows what the page is for.
 import icons { Icon }
+import uploads
 import widgets/dialog
-import ../shelf
+import widgets/toasts
 import ../rules/agenda
 import ../rules/example
+import ../rules/study_file
+import ../shelf
 import ./labels { Legend }
 import ./lanes { Lanes }
 
@@ -23,13 +26,34 @@ pub view Home() {
       </div>
     </div>
     <Specimen/>
-    <Studies/>
+    <uploads.DropZone on.files={for file in value { open_file(file) }}>
+      <Studies/>
+    </uploads.DropZone>
   </main>
+}
+
+action open_file(file: File) {
+  queue if running
+
+  if await Files.read_text(file) is some(text) and study_file.read(text) is some(study) {
+    shelf.add(study)
+  } else {
+    toasts.show("That isn't a study that this page saved.", kind: :error)
+  }
 }
 
 view Studies() {
   <section class="paper stack">
-    <h2>"Your studies"</h2>
+    <header class="row spread">
+      <h2>"Your studies"</h2>
+      <uploads.FileButton
+        class="ghost"
+        accept=".json"
+        on.files={for file in value { open_file(file) }}
+      >
+        <Icon name={icons.folder_open}/>"Open a file"
+      </uploads.FileButton>
+    </header>
     if shelf.entries.is_empty() {
       <p class="muted">
         "None yet. Studies are saved in this browser, and nothing is sent anywhere."

@@ -1,4 +1,5 @@
 .lanes {
+  overflow-x: clip;
   --lane-height: 0.875rem;
   --lanes-height: calc(var(--lanes) * var(--lane-height));
   line-height: calc(1.9em + var(--lanes-height));
@@ -6,6 +7,8 @@
   margin-block: calc(var(--lanes-height) / -2) calc(var(--lanes-height) / 2);
 }
 
+/* If a line broke between a word and its bars, they would be drawn under the wrong words. */
+.unbroken { display: inline-block; white-space: pre; }
 .piece { position: relative; }
 .aside { color: var(--muted-foreground); }
 

@@ -17,13 +17,15 @@ pub view Lanes(plan: Plan, passage: Size, readings: [Reading], focus: Span? = no
     if @from > 0 { "… " }
     for at in @from..@to {
       word = @text[at]
-      <span class="piece" class.aside={not @area.covers(at)}>
-        "{word.before}{word.text}"
-        <Bars plan={plan} readings={readings} area={@area} word={at} is_gap={false}/>
-      </span>
-      <span class="piece" class.aside={not @area.covers(at)}>
-        {word.after}
-        <Bars plan={plan} readings={readings} area={@area} word={at} is_gap={true}/>
+      <span class="unbroken" class.aside={not @area.covers(at)}>
+        <span class="piece">
+          "{word.before}{word.text}"
+          <Bars plan={plan} readings={readings} area={@area} word={at} is_gap={false}/>
+        </span>
+        <span class="piece">
+          {word.after}
+          <Bars plan={plan} readings={readings} area={@area} word={at} is_gap={true}/>
+        </span>
       </span>
     }
     if @to < @text.size { "…" }

@@ -54,7 +54,8 @@ view AgreedLabels(round: Round, minutes: Minutes, items: [Item], on.discuss: Lis
 
   <section class="paper stack">
     <h2>"The agreed labels"</h2>
-    for passage, text in round.plan.passages key passage {
+    for passage in 0..round.plan.passages.size {
+      text = round.plan.passages[passage]
       open = items.filter(item => item.id.passage == passage and not minutes.rulings.has(item.id))
       <article class="ruled">
         <small class="row spread muted">

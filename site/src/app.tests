@@ -22,7 +22,7 @@ test "a study is added once, survives a reload, and is deleted only after asking
   tab.click("Coding Agreement Meeting")
   tab.click("Delete Names in the Portmarrow Gazette")
   tab.click("Cancel")
-  expect tab.texts(css(".list small")) == ["Taking turns · Amara, Ben, Chloé"]
+  expect tab.texts(css(".list small")) == ["Taking turns · Amara, Ben, Chloé, Guest"]
   tab.click("Delete Names in the Portmarrow Gazette")
   tab.click("Delete")
   tab.visit("/?study=1")

@@ -96,6 +96,12 @@ pub fn marked_study() -> Study {
   example
 }
 
+pub fn with_guest() -> Study {
+  var example = marked_study()
+  example.add_person("Guest")
+  example
+}
+
 pub fn meeting() -> Study {
   var example = marked_study()
   example.open_meeting()

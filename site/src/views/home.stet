@@ -22,7 +22,7 @@ pub view Home() {
       <div class="row">
         <a class="button primary" href="?new">"Set up a study"</a>
         <button on.click={shelf.add(example.meeting())}>"See an example meeting"</button>
-        <button on.click={shelf.add(example.marked_study())}>"Take a turn in the example"</button>
+        <button on.click={shelf.add(example.with_guest())}>"Take a turn in the example"</button>
       </div>
     </div>
     <Specimen/>

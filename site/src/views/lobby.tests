@@ -10,8 +10,8 @@ test "a latecomer can join, but not with a blank name or someone else's" {
     tab.press("enter")
   }
 
-  expect tab.texts(css(".person strong")) == ["Amara", "Ben", "Chloé", "Dee"]
-  expect tab.texts(css(".person small")) == [6, 6, 5, 0].map(done => "{done} of 6 finished")
+  expect tab.texts(css(".person strong")) == ["Amara", "Ben", "Chloé", "Guest", "Dee"]
+  expect tab.texts(css(".person small")) == [6, 6, 5, 0, 0].map(done => "{done} of 6 finished")
 }
 
 test "before the meeting opens, the page says what will be left out" {

@@ -1,10 +1,10 @@
 import test_tabs { css }
-import ./steps { dees_turn, mark_words, marked_as, word }
+import ./steps { guests_turn, mark_words, marked_as, word }
 
 with test_tabs
 
 test "a drag in either direction is labelled, and a mark can be relabelled or erased" {
-  tab = dees_turn()
+  tab = guests_turn()
   mark_words(tab, "Priya", "Nair", "Person")
   mark_words(tab, "Hospital", "St", "Place")
   expect marked_as(tab, "Person") == ["Priya Nair"]
@@ -17,7 +17,7 @@ test "a drag in either direction is labelled, and a mark can be relabelled or er
 }
 
 test "a drag that ends outside the passage stops selecting" {
-  tab = dees_turn()
+  tab = guests_turn()
   tab.hover(word("who"))
   tab.pointer_down()
   tab.hover(css("h1"))
@@ -27,13 +27,13 @@ test "a drag that ends outside the passage stops selecting" {
 }
 
 test "the keyboard alone can mark, and goes on from the last mark" {
-  tab = dees_turn()
+  tab = guests_turn()
   for key in ["1", "right", "right", "shift+right", "1", "right", "9", "4"] { tab.press(key) }
   expect marked_as(tab, "Person") == ["Priya Nair"] and marked_as(tab, "Time") == ["who"]
 }
 
 test "a finger taps the first word and the last" {
-  tab = dees_turn()
+  tab = guests_turn()
   for target in [word("1998"), "Label as Time", word("this"), word("week"), "Label as Time"] {
     tab.tap(target)
   }

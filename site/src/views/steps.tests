@@ -13,12 +13,9 @@ pub fn example_meeting() -> BrowserTab {
   tab
 }
 
-// Dee joins the example, and starts on its first passage.
-pub fn dees_turn() -> BrowserTab {
+pub fn guests_turn() -> BrowserTab {
   tab = example_lobby()
-  tab.type("Another person's name", "Dee")
-  tab.click("Join")
-  tab.click("Take Dee’s turn")
+  tab.click("Take Guest’s turn")
   tab
 }
 

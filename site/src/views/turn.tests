@@ -1,10 +1,10 @@
 import test_tabs { css, open_tab }
-import ./steps { dees_turn, mark_words }
+import ./steps { guests_turn, mark_words }
 
 with test_tabs
 
 test "nobody's marks show outside their own turn, even after a reload" {
-  tab = dees_turn()
+  tab = guests_turn()
   expect tab.count(css("mark, .bar")) == 0
   mark_words(tab, "who", "has", "Place")
   tab.reload()
@@ -12,12 +12,12 @@ test "nobody's marks show outside their own turn, even after a reload" {
   expect tab.count(css("mark, .bar")) == 0
   tab.click("I'm Ben")
   expect tab.texts(css("mark")) == ["Priya Nair", "St Brendan’s Hospital", "1998"]
-  for target in ["End my turn", "Take Dee’s turn", "I'm Dee"] { tab.click(target) }
+  for target in ["End my turn", "Take Guest’s turn", "I'm Guest"] { tab.click(target) }
   expect tab.texts(css("mark")) == ["who has"]
 }
 
 test "finishing goes on to the next unfinished passage, and can be taken back" {
-  tab = dees_turn()
+  tab = guests_turn()
   for target in ["Finish passage", "Passage 6", "Finish passage"] { tab.click(target) }
   expect tab.is_visible("Passage 2 of 6")
   for target in ["Passage 1, finished", "Mark as unfinished", "End my turn"] { tab.click(target) }
@@ -25,18 +25,18 @@ test "finishing goes on to the next unfinished passage, and can be taken back" {
 }
 
 test "two people can take their turns at once in two tabs" {
-  dee = dees_turn()
+  guest = guests_turn()
   ben = open_tab("/?study=1")
   for target in ["Take Ben’s turn", "I'm Ben"] { ben.click(target) }
-  mark_words(dee, "who", "has", "Place")
+  mark_words(guest, "who", "has", "Place")
   mark_words(ben, "Dr", "1998", "Time")
-  mark_words(dee, "this", "week", "Time")
-  expect dee.texts(css("mark")) == ["who has", "this week"]
+  mark_words(guest, "this", "week", "Time")
+  expect guest.texts(css("mark")) == ["who has", "this week"]
   expect ben.count(css("mark")) == 1
 }
 
 test "a double click finishes one passage, and so does the shortcut" {
-  tab = dees_turn()
+  tab = guests_turn()
   tab.double_click("Finish passage")
   expect tab.is_visible("Passage 2 of 6")
   tab.press("ctrl+enter")
@@ -44,7 +44,7 @@ test "a double click finishes one passage, and so does the shortcut" {
 }
 
 test "Undo brings back a mark that was covered, but never on another passage" {
-  tab = dees_turn()
+  tab = guests_turn()
   mark_words(tab, "Priya", "Nair", "Person")
   mark_words(tab, "Dr", "who", "Place")
   expect tab.texts(css("mark")) == ["Dr Priya Nair, who"]

@@ -121,12 +121,22 @@ pub fn Item.extent(self) -> Span {
 
 // The labels that are at stake, in order.
 pub fn Item.labels(self) -> List<Size> {
-  var labels = List<Size>()
-  for mark in @group.marks + @crossing {
-    if not labels.has(mark.span.label) { labels.push(mark.span.label) }
+  distinct((@group.marks + @crossing).map(mark => mark.span.label))
+}
+
+// Those who have no span in the group, whether they missed its words or marked them as part of
+// another.
+pub fn Item.outsiders(self) -> List<Size> {
+  distinct(@missed_by + @crossing.map(mark => mark.person))
+}
+
+fn distinct(positions: [Size]) -> List<Size> {
+  var found = List<Size>()
+  for position in positions {
+    if not found.has(position) { found.push(position) }
   }
 
-  labels.sorted()
+  found.sorted()
 }
 
 pub data Proposal { span: Span, people: List<Size> }

@@ -87,7 +87,7 @@ fn choices_for(plan: Plan, item: Item, current: Ruling?) -> List<Choice> {
     choices.push(Choice { ruling: :keep(span), backers: "The meeting" })
   }
 
-  choices.push(Choice { ruling: :drop, backers: plan.names(item.missed_by) })
+  choices.push(Choice { ruling: :drop, backers: plan.names(item.outsiders()) })
   choices
 }
 

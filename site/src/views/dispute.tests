@@ -34,6 +34,7 @@ test "a choice that overlaps an agreed span is closed until that's reopened" {
   tab.click("Kelby")
   expect tab.is_visible("That overlaps “University of Kelby”, which is already agreed.")
   expect tab.is_disabled(css(".choice", showing: "Ben"))
+  expect tab.texts(css(".choice:last-child > *")) == ["No span of its own", "Amara, Chloé"]
   for target in [css(".entry", showing: "University"), "Reopen", "Kelby"] { tab.click(target) }
   expect tab.is_enabled(css(".choice", showing: "Ben"))
 }

@@ -1,4 +1,8 @@
 import test_tabs { css, open_tab }
+import ./rules/round { Label, Plan, Sheet }
+import ./rules/spans { Marks, Span }
+import ./rules/study { Study }
+import ./rules/study_file
 
 with test_tabs
 
@@ -58,4 +62,44 @@ test "every screen fits a phone" {
     tab.click(target)
     expect not tab.overflows_horizontally(css("html"))
   }
+}
+
+// Five people mark ten spans in each of fifty passages, and the last one has every other label
+// wrong.
+fn large_study() -> Study {
+  var large = Study(Plan {
+    title: "Large",
+    labels: List.filled_by(6, at => Label { name: "Label {at}" }),
+    people: List.filled_by(5, at => "Person {at}"),
+    passages: List.filled(50, "The quick brown fox jumps over the lazy old dog. ".repeat(10)),
+  })
+
+  for person in 0..5 {
+    marks = Marks.of(List.filled_by(10, at => Span {
+      from: at * 10,
+      to: at * 10 + 3,
+      label: if person == 4 { at % 2 } else { 0 },
+    }))
+
+    for passage in 0..50 {
+      large.set_sheet(person, passage, Sheet { marks, is_finished: true })
+    }
+  }
+
+  large
+}
+
+test "a meeting works with 2,500 marks" {
+  set_time_limit(120s)
+  tab = open_tab("/")
+  tab.add_file("large.json", "application/json", study_file.write(large_study()).bytes)
+  tab.drop_files(css(".drop-zone"), ["large.json"])
+  for target in ["Open the meeting", "Show the marks"] { tab.click(target) }
+  expect tab.texts(css(".figure"))[1..] == ["0", "250", "0"]
+  tab.click("Disputes")
+  expect tab.is_visible("Label clash in passage 1")
+  tab.click(css(".choice:first-child"))
+  expect tab.is_visible("1 of 250 disputes settled")
+  tab.type("What should they add?", "Be careful")
+  expect tab.value("What should they add?") == "Be careful"
 }

@@ -3,6 +3,7 @@ import icons { Icon }
 import ../rules/agenda { Item, ItemId, Kind }
 import ../rules/minutes { Minutes }
 import ../rules/round { Plan, Round }
+import ../rules/words
 import ./dispute { Dispute }
 
 pub view Queue(round: Round, minutes: Minutes, items: [Item], edit current: ItemId?, on.done) {
@@ -61,6 +62,7 @@ view KindList(
     </summary>
     if items.is_empty() { <small class="muted">"There are none."</small> }
     for item in items {
+      extent = item.extent()
       is_settled = minutes.rulings.has(item.id)
       <button
         class="plain entry"
@@ -69,9 +71,14 @@ view KindList(
         on.click={on.pick(item.id)}
       >
         <Icon name={if is_settled { icons.circle_check } else { icons.circle }}/>
-        <span>{plan.quote(item.id.passage, item.extent())}</span>
+        <Quote passage={plan.passages[item.id.passage]} from={extent.from} to={extent.to}/>
         if is_settled { <span class="sr-only">", settled"</span> }
       </button>
     }
   </details>
+}
+
+// As a view with plain arguments, this doesn't split its passage again at each key of a note.
+view Quote(passage: Str, from: Size, to: Size) {
+  <span>{words.quote(words.split(passage)[from..to])}</span>
 }

@@ -35,7 +35,7 @@ pub view Setup() {
     @has_tried = true
     if not @problems.is_empty() { return }
     shelf.add(Study(@plan))
-    @saved.set(Draft {})
+    if not shelf.has_save_failed { @saved.set(Draft {}) }
   }
 
   <main class="screen setup">

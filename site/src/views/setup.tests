@@ -49,3 +49,16 @@ test "two people who mark alike go from the form to a meeting with nothing to di
   for target in ["Disputes", "See the outcome"] { tab.click(target) }
   expect tab.is_visible("Everything is settled") and tab.texts(css("mark")) == ["cat"]
 }
+
+test "the form is emptied only once its study has been saved" {
+  is_full = each(false, true)
+  tab = open_tab("/?new")
+  tab.type("People", "Ana, Ben")
+  tab.type("Label 1", "Animal")
+  tab.type("Passages", "The cat sat.")
+  tab.set_storage_full(is_full)
+  tab.click("Start taking turns")
+  expect tab.is_visible("Your changes couldn't be saved on this device.") == is_full
+  tab.back()
+  expect tab.value("Passages") == if is_full { "The cat sat." } else { "" }
+}

@@ -3,6 +3,7 @@ import ./rules/round { Label, Plan, Sheet }
 import ./rules/spans { Marks, Span }
 import ./rules/study { Study }
 import ./rules/study_file
+import ./views/steps
 
 with test_tabs
 
@@ -102,4 +103,15 @@ test "a meeting works with 2,500 marks" {
   expect tab.is_visible("1 of 250 disputes settled")
   tab.type("What should they add?", "Be careful")
   expect tab.value("What should they add?") == "Be careful"
+}
+
+test "random steps break nothing, in the form, a turn or a meeting" {
+  set_time_limit(120s)
+  tab = match each("form", "turn", "meeting") {
+    "form" => open_tab("/?new")
+    "turn" => steps.guests_turn()
+    else => steps.example_disputes()
+  }
+
+  tab.run_random_steps(60)
 }

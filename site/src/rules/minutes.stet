@@ -82,6 +82,11 @@ pub fn Minutes.note_on(self, id: ItemId) -> Text { @notes.get(id) else "" }
 
 // A passage's agreed spans, in the order of the text.
 pub fn Minutes.agreed(self, passage: Size) -> List<Span> {
+  claim every span: Span {
+    result.has(span)
+      == any id, ruling in @rulings { id.passage == passage and ruling == :keep(span) }
+  }
+
   var kept = List<Span>()
   for id, ruling in @rulings {
     if id.passage == passage and ruling is :keep(span) { kept.push(span) }

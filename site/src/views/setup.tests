@@ -29,7 +29,7 @@ test "two people who mark alike go from the form to a meeting with nothing to di
   tab = open_tab("/?new")
   tab.type("People", "Ana, Ben")
   tab.type("Label 1", "Animal")
-  tab.type("Passages", "The cat sat.")
+  tab.type("Passages", "The cat sat.\nNobody gets this far.")
   tab.click("Start taking turns")
   for name in ["Ana", "Ben"] {
     expect tab.is_disabled("Open the meeting")
@@ -48,6 +48,9 @@ test "two people who mark alike go from the form to a meeting with nothing to di
   expect tab.texts(css(".figure")) == ["1.00", "0", "0", "0"]
   for target in ["Disputes", "See the outcome"] { tab.click(target) }
   expect tab.is_visible("Everything is settled") and tab.texts(css("mark")) == ["cat"]
+  expect tab.texts(css("article:last-child small span"))
+    == ["Left out, since fewer than two people finished it"]
+  expect tab.count(css("article"), showing: "Left out") == 1
 }
 
 test "the form is emptied only once its study has been saved" {

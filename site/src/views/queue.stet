@@ -1,5 +1,6 @@
 // The disputes, queued by kind, beside the one that's being discussed.
 import icons { Icon }
+import extra/tree_view
 import ../rules/agenda { Item, ItemId, Kind }
 import ../rules/minutes { Minutes }
 import ../rules/round { Plan, Round }
@@ -16,7 +17,7 @@ pub view Queue(round: Round, minutes: Minutes, items: [Item], edit current: Item
   }
 
   <div class="queue-layout">
-    <section class="paper stack floor">
+    <section class="paper stack">
       if @shown is some(item) {
         <Dispute key={item.id} round={round} minutes={minutes} item={item}/>
       } else {
@@ -30,55 +31,57 @@ pub view Queue(round: Round, minutes: Minutes, items: [Item], edit current: Item
         </button>
       </div>
     </section>
-    <nav class="paper queue" aria-label="The queue">
-      for kind in Kind.all {
-        <KindList
-          plan={round.plan}
-          minutes={minutes}
-          kind={kind}
-          items={items.filter(item => item.kind == kind)}
-          current={@current}
-          on.pick={show(value)}
-        />
-      }
-    </nav>
+    <div class="paper queue">
+      <ByKind
+        plan={round.plan}
+        minutes={minutes}
+        items={items}
+        current={@current}
+        on.pick={show(value)}
+      />
+    </div>
   </div>
 }
 
-view KindList(
-  plan: Plan,
-  minutes: Minutes,
-  kind: Kind,
-  items: [Item],
-  current: ItemId?,
-  on.pick: ItemId,
-) {
-  <details class="kind-{kind.name}" open={kind != :unanimous}>
-    <summary>
-      "{kind.plural} "
-      <small class="muted">
-        "{items.count(item => minutes.rulings.has(item.id))}/{items.size}"
-      </small>
-    </summary>
-    if items.is_empty() { <small class="muted">"There are none."</small> }
-    for item in items {
-      extent = item.extent()
-      is_settled = minutes.rulings.has(item.id)
-      <button
-        class="plain entry"
-        class.settled={is_settled}
-        aria-current={if item.id == current { "true" }}
-        on.click={on.pick(item.id)}
-      >
-        <Icon name={if is_settled { icons.circle_check } else { icons.circle }}/>
-        <Quote passage={plan.passages[item.id.passage]} from={extent.from} to={extent.to}/>
-        if is_settled { <span class="sr-only">", settled"</span> }
-      </button>
-    }
-  </details>
+// A branch's id is its kind's name, and a leaf's is its position among the items.
+fn branches(texts: [List<words.Word>], minutes: Minutes, items: [Item]) -> List<tree_view.Item> {
+  var kinds = Kind.all.map(kind => {
+    of_kind = items.filter(item => item.kind == kind)
+    detail = "{of_kind.size - minutes.open_count(of_kind)}/{of_kind.size}"
+    tree_view.Item { id: kind.name, label: kind.plural, detail, starts_open: kind != :unanimous }
+  })
+
+  for at, item in items {
+    extent = item.extent()
+    label = words.quote(texts[item.id.passage][extent.from..extent.to])
+    kinds[Int(item.kind)].children.push(tree_view.Item { id: "{at}", label })
+  }
+
+  kinds
 }
 
-// As a view with plain arguments, this doesn't split its passage again at each key of a note.
-view Quote(passage: Str, from: Size, to: Size) {
-  <span>{words.quote(words.split(passage)[from..to])}</span>
+view ByKind(plan: Plan, minutes: Minutes, items: [Item], current: ItemId?, on.pick: ItemId) {
+  live texts = plan.passages.map(passage => words.split(passage))
+  live selected = items.find_where(item => item.id == current).map(at => "{at}")
+
+  <tree_view.Tree
+    class="kinds"
+    label="The queue"
+    items={branches(@texts, minutes, items)}
+    selected={@selected}
+    on.select={if value.to_int() is some(at) { on.pick(items[at].id) }}
+  >
+    view text(row) {
+      if row.id.to_int() is some(at) {
+        is_settled = minutes.rulings.has(items[at].id)
+        <span class="entry" class.settled={is_settled}>
+          <Icon name={if is_settled { icons.circle_check } else { icons.circle }}/>
+          <span>{row.label}</span>
+          if is_settled { <span class="sr-only">", settled"</span> }
+        </span>
+      } else {
+        <span class="kind">"{row.label} " <small class="muted">{row.detail}</small></span>
+      }
+    }
+  </tree_view.Tree>
 }

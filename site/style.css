@@ -46,13 +46,15 @@ h1, h2, h3 { overflow-wrap: anywhere; }
 }
 
 .paper {
-  --background: var(--card);
   padding: clamp(1rem, 3vw, 1.5rem);
   border: 1px solid var(--border);
   border-radius: 0.75rem;
   background: var(--card);
   box-shadow: 0 1px 3px rgb(60 45 10 / 0.06);
 }
+
+.paper tr { --row-background: var(--card); }
+.paper thead th { background: var(--card); }
 
 .passage { font: clamp(1.15rem, 2.5vw, 1.45rem) var(--font-heading); white-space: pre-wrap; overflow-wrap: anywhere; }
 

@@ -1,4 +1,7 @@
 import ./example
+import ./fixtures { saved_meeting, saved_turns }
+import ./round { Plan }
+import ./spans { Span }
 
 expect read(write(example.meeting())) == example.meeting()
 expect read(write(example.marked_study())) == example.marked_study()
@@ -14,4 +17,88 @@ test "a file whose parts don't fit is refused" {
     (`"keep":{"from":12,"to":13,`, `"keep":{"from":12,"to":99,`),
   ]
   for (good, bad) in damage { expect read(text.replace(good, bad)) is none }
+}
+
+fn opened(saved: Str) -> Study { read(saved) else panic("a saved study no longer opens") }
+
+fn spans_text(plan: Plan, passage: Size, marked: [Span]) -> Text {
+  marked.map(span => "{plan.quote(passage, span)}={plan.labels[span.label].name}").join(", ")
+}
+
+test "a study saved in January 2027 has its words in the same places" {
+  passages = opened(saved_turns).round.plan.passages[..2]
+  expect passages.map(passage => words.split(passage).map(word => word.text).join("|")) == [
+    "Dr|O'Shea|didn’t|pay|Ana|s|£|1,200.50|at|9:30|up|5|%|½|+|3|for|the|d'souza|2|B52|s|in|Stoke|on|Trent",
+    "Chloe\u{301}|👩‍🔬|在|北|京|ひ|ら|カ|タ|ไ|ท|ย|ລ|າ|ວ|ខ្មែ|រ|မြ|န်|မ|ာ|서울|مصر|and|then|Oslo",
+  ]
+}
+
+test "a study saved in January 2027 opens with the same marks" {
+  round = opened(each(saved_turns, saved_meeting)).round
+  var lines = List<Text>()
+  for passage in 0..round.plan.passages.size {
+    for person, name in round.plan.people {
+      sheet = round.sheet(person, passage)
+      marks = spans_text(round.plan, passage, sheet.marks.spans)
+      lines.push(
+        "{passage + 1} {name}{if sheet.is_finished { "" } else { ", unfinished" }} [{marks}]"
+      )
+    }
+  }
+
+  expect lines == [
+    "1 Ana [Dr O'Shea=Person, £1,200.50=Amount, 5%=Amount]",
+    "1 Ben [Stoke-on-Trent=Place, O'Shea=Person, £1,200.50=Amount, 5%=Amount]",
+    "1 Cy [Stoke-on-Trent=Place, O'Shea=Person, £1,200.50=Amount, 5%=Amount]",
+    "1 Dee [Stoke=Place, Dr O'Shea=Person, £1,200.50=Amount]",
+    "1 Eli [Stoke-on-Trent=Place, O'Shea=Person, £1,200.50=Amount]",
+    "2 Ana [Chloe\u{301}=Person, 北京=Place, Oslo=Place]",
+    "2 Ben [Chloe\u{301}=Person, 北京=Place, Oslo=Place]",
+    "2 Cy [Chloe\u{301}=Person, 北京=Place, Oslo=Place]",
+    "2 Dee [Chloe\u{301}=Person, 北京=Person, Oslo=Place]",
+    "2 Eli, unfinished [서울=Place]",
+    "3 Ana [Bank of New York Mellon=Place, Kim Lee=Person]",
+    "3 Ben [New York=Place, Bank of=Place, Lee=Person, Kim=Person]",
+    "3 Cy [New York=Place, Mellon=Person, Kim Lee=Person]",
+    "3 Dee [York Mellon=Person, Kim Lee=Person]",
+    "3 Eli [Bank of New York Mellon=Place, Kim Lee=Person]",
+    "4 Ana [Paris=Place]",
+    "4 Ben, unfinished [Paris=Place]",
+    "4 Cy, unfinished []",
+    "4 Dee, unfinished []",
+    "4 Eli, unfinished []",
+  ]
+}
+
+expect opened(saved_turns).minutes is none
+
+test "a meeting saved in January 2027 opens with each ruling and note on its own dispute" {
+  found = opened(saved_meeting)
+  plan = found.round.plan
+  minutes = found.minutes else panic("the meeting is open")
+  lines = found.round.items().map(item => {
+    ruling = match minutes.rulings.get(item.id) {
+      some(:keep(span)) => spans_text(plan, item.id.passage, [span])
+      some(:drop) => Text("dropped")
+      none => Text("open")
+    }
+
+    "{plan.quote(item.id.passage, item.extent())}: {ruling} [{minutes.note_on(item.id)}]"
+  })
+
+  expect lines == [
+    "Dr O'Shea: O'Shea=Person [No titles.]",
+    "£1,200.50: £1,200.50=Amount []",
+    "5%: dropped [A share isn't an “amount”.\nNor is a time.]",
+    "Stoke-on-Trent: open [Ask the map room.]",
+    "Chloe\u{301}: Chloe\u{301}=Person []",
+    "北京: 北京=Place []",
+    "Oslo: dropped [Overruled.]",
+    "Bank of New York Mellon: The Bank=Place [The building.]",
+    "New York: open []",
+    "York Mellon: Mellon=Person [A founder.]",
+    "Kim Lee: Kim Lee=Person [Whole names.]",
+    "Lee: dropped [Part of a name.]",
+  ]
+  expect minutes.general_note == "Meet again in March."
 }

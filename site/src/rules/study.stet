@@ -7,6 +7,9 @@ import ./round { Plan, Round, Sheet }
 
 // There are minutes once the meeting is open.
 pub type Study { pub readonly round: Round, pub readonly minutes: Minutes? }
+  // This covers each change below, and any that's added later.
+  claim every method { stays_frozen(old self, self) }
+
 pub Study is Json
 
 // If the meeting was open then it still is, and no mark or score has changed.
@@ -17,18 +20,40 @@ spec fn stays_frozen(before: Study, after: Study) -> Bool {
   }
 }
 
-pub fn Study.new(take plan: Plan) -> Study { Study { round: Round(plan), minutes: none } }
+pub fn Study.new(take plan: Plan) -> Study {
+  claim result.round.plan == plan and result.minutes is none
+  claim every person: Size {
+    every passage: Size { result.round.sheet(person, passage) == Sheet {} }
+  }
+
+  Study { round: Round(plan), minutes: none }
+}
 
 // Marks that were made after seeing other people's wouldn't be independent, so they're ignored.
 pub fn Study.set_sheet(edit self, person: Size, passage: Size, sheet: Sheet) {
-  claim stays_frozen(old self, self)
   claim if @minutes is none { @round.sheet(person, passage) == sheet }
+  claim @round.plan == old @round.plan and identical(@minutes, old @minutes)
+
+  // A turn never changes anyone else's work, or the same person's on another passage.
+  claim every other: Size {
+    every place: Size {
+      (other == person and place == passage)
+        or @round.sheet(other, place) == old @round.sheet(other, place)
+    }
+  }
 
   if @minutes is none { @round.set_sheet(person, passage, sheet) }
 }
 
 pub fn Study.add_person(edit self, name: Str) {
-  claim stays_frozen(old self, self)
+  claim if @minutes is none { @round.plan.people == old @round.plan.people + [name] }
+  claim @round.plan == Plan { ..old @round.plan, people: @round.plan.people }
+  claim identical(@minutes, old @minutes)
+  claim every person: Size {
+    every passage: Size {
+      @round.sheet(person, passage) == old @round.sheet(person, passage)
+    }
+  }
 
   if @minutes is none { @round.add_person(name) }
 }
@@ -50,22 +75,49 @@ pub fn Study.open_meeting(edit self) {
 
 pub fn Study.settle(edit self, id: ItemId, ruling: Ruling) {
   // Settling a dispute never changes the original marks or the agreement score.
-  claim identical(@round, old @round) and stays_frozen(old self, self)
+  claim changes_only_ruling(old self, self, id)
+  claim fails == (old @minutes is some(before) and before.obstacle(id, ruling) is not none)
+  claim if fails { identical(self, old self) }
+  claim if succeeds and @minutes is some(after) { after.rulings.get(id) == ruling }
 
   if edit @minutes is some(open) { open.settle(id, ruling) }
 }
 
 pub fn Study.reopen(edit self, id: ItemId) {
-  claim identical(@round, old @round) and stays_frozen(old self, self)
+  claim changes_only_ruling(old self, self, id)
+  claim if @minutes is some(after) { not after.rulings.has(id) }
 
   if edit @minutes is some(open) { open.reopen(id) }
 }
 
+// The marks, the notes and every other item's ruling are as they were.
+spec fn changes_only_ruling(before: Study, after: Study, id: ItemId) -> Bool {
+  (some(was), some(now)) = (before.minutes, after.minutes) else return identical(after, before)
+  identical(after.round, before.round)
+    and identical(now.notes, was.notes)
+    and now.general_note == was.general_note
+    and every other: ItemId {
+      other == id or now.rulings.get(other) == was.rulings.get(other)
+    }
+}
+
 // A note that's about no item is the general one.
 pub fn Study.set_note(edit self, about: ItemId?, note: Str) {
-  claim identical(@round, old @round) and stays_frozen(old self, self)
+  claim changes_only_note(old self, self, about)
+  claim if @minutes is some(after) {
+    if about is some(id) { after.note_on(id) == note } else { after.general_note == note }
+  }
 
   if edit @minutes is some(open) {
     if about is some(id) { open.notes[id] = note } else { open.general_note = note }
   }
+}
+
+// The marks, the rulings and every other note are as they were.
+spec fn changes_only_note(before: Study, after: Study, about: ItemId?) -> Bool {
+  (some(was), some(now)) = (before.minutes, after.minutes) else return identical(after, before)
+  identical(after.round, before.round)
+    and identical(now.rulings, was.rulings)
+    and (about is none or now.general_note == was.general_note)
+    and every other: ItemId { other == about or now.note_on(other) == was.note_on(other) }
 }

@@ -1,4 +1,4 @@
-import test_tabs { css }
+import test_tabs { css, open_tab }
 import ./steps { example_disputes, example_meeting, mark_words, settle_as }
 
 with test_tabs
@@ -60,6 +60,35 @@ test "a half-written note stays with its own dispute, through a reload" {
   tab.reload()
   tab.click("Disputes")
   expect tab.value("What should they add?") == "Leave out "
+}
+
+test "emptying a note leaves its dispute settled, and reopening that leaves its note" {
+  tab = example_disputes()
+  settle_as(tab, "Dr Priya Nair", "Ben")
+  for note in ["No titles.", "", "None at all."] {
+    tab.type("What should they add?", note)
+    expect tab.is_visible("1 of 12 disputes settled")
+  }
+
+  tab.click("Reopen")
+  expect tab.is_visible("0 of 12 disputes settled")
+  expect tab.value("What should they add?") == "None at all."
+}
+
+test "a chair and a note-taker can work at once in two tabs" {
+  chair = example_disputes()
+  taker = open_tab("/?study=1")
+  taker.click("Disputes")
+  settle_as(chair, "Dr Priya Nair", "Ben")
+  taker.type("What should they add?", "No titles.")
+  settle_as(chair, "council", "Chloé")
+  settle_as(taker, "this week", "Ben")
+  for tab in [chair, taker] {
+    tab.click("Outcome")
+    expect tab.is_visible("3 of 12 disputes settled")
+    expect tab.texts(css(".note > *"))
+      == ["Person", "No titles.", "“Priya Nair” is marked Person in passage 1."]
+  }
 }
 
 test "Escape first lets go of the words, and then leaves the dispute unsettled" {

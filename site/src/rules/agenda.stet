@@ -3,6 +3,8 @@ import json { Json }
 import ./pairing { Group, Mark }
 import ./spans { Reading, Span }
 
+part proofs/agenda
+
 pub table Kind | title: Str         | plural: Str         | meaning: Str {
   boundary     | "Boundary quibble" | "Boundary quibbles" | "Same label, different edges."
   clash        | "Label clash"      | "Label clashes"     | "Same words, different labels."
@@ -36,10 +38,15 @@ table kind_of(labels_differ: Bool, is_missed: Bool, edges_differ: Bool) -> Kind 
 
 // The items are in the order of the text.
 pub fn items_in(passage: Size, readings: [Reading]) -> List<Item> {
+  proved require has_each_reader_once(readings)
+
   claim if readings.size < 2 { result.is_empty() }
+  claim every item in result {
+    is_judged_by(item, readings) and blames_fairly(item, readings)
+  }
 
   if readings.size < 2 { return [] }
-  marks = readings.flat_map(reading => marks_in(reading))
+  marks = marks_in(readings)
   items = pairing.pair_up(marks).map(group => item_for(passage, group, readings))
   items.sorted_by(item => shared_words(item.group).from)
 }
@@ -52,12 +59,80 @@ pub fn queue(items: [Item]) -> List<Item> {
   items.filter(item => item.kind != :unanimous).sorted_by(item => Int(item.kind))
 }
 
-fn marks_in(reading: Reading) -> List<Mark> {
-  reading.marks.spans.map(span => Mark { person: reading.person, span })
+fn marks_in(readings: [Reading]) -> List<Mark> {
+  claim every mark: Mark { result.has(mark) == was_made(mark, readings) }
+
+  readings.flat_map(reading => reading.marks.spans.map(span => Mark {
+    person: reading.person,
+    span,
+  }))
+}
+
+// Whether the span has a word that all of the group's marks cover.
+spec fn reaches(span: Span, group: Group) -> Bool {
+  every mark in group.marks { span.overlaps(mark.span) }
+}
+
+spec fn misses(reading: Reading, group: Group) -> Bool {
+  every span in reading.marks.spans { not reaches(span, group) }
+}
+
+pub spec fn was_made(mark: Mark, readings: [Reading]) -> Bool {
+  any reading in readings {
+    reading.person == mark.person and reading.marks.spans.has(mark.span)
+  }
+}
+
+spec fn has_clash(group: Group, readings: [Reading]) -> Bool {
+  opaque
+  any reading in readings {
+    any span in reading.marks.spans {
+      reaches(span, group) and span.label != group.marks[0].span.label
+    }
+  }
+}
+
+spec fn is_alike(group: Group, readings: [Reading]) -> Bool {
+  every reading in readings {
+    group.marks.has(Mark { person: reading.person, span: group.marks[0].span })
+  }
+}
+
+// What each kind means, going by what all the readers did with the group's shared words.
+pub spec fn is_judged_by(item: Item, readings: [Reading]) -> Bool {
+  clashes = has_clash(item.group, readings)
+  is_missed = any reading in readings { misses(reading, item.group) }
+  (item.kind == :clash) == clashes
+    and (item.kind == :miss) == (is_missed and not clashes)
+    and (item.kind == :boundary) == not (clashes or is_missed or is_alike(item.group, readings))
+    and (item.kind == :unanimous) == is_alike(item.group, readings)
+}
+
+// Those who are said to have missed it are just the readers who marked none of its shared words.
+pub spec fn blames_fairly(item: Item, readings: [Reading]) -> Bool {
+  every person: Size {
+    item.missed_by.has(person)
+      == any reading in readings { reading.person == person and misses(reading, item.group) }
+  }
+}
+
+pub spec fn has_each_reader_once(readings: [Reading]) -> Bool {
+  every later in 0..readings.size {
+    every earlier in 0..later { readings[earlier].person != readings[later].person }
+  }
 }
 
 fn item_for(passage: Size, group: Group, readings: [Reading]) -> Item {
+  proved require has_each_reader_once(readings)
+  proved require every mark in group.marks { was_made(mark, readings) }
+
   claim result.group == group
+  claim is_judged_by(result, readings)
+  claim blames_fairly(result, readings)
+
+  // Saved rulings and notes are filed under this.
+  claim result.id
+    == ItemId { passage, person: group.marks[0].person, word: group.marks[0].span.from }
 
   // Nothing is passed without discussion unless every reader marked just those words with that
   // label.
@@ -79,20 +154,30 @@ fn item_for(passage: Size, group: Group, readings: [Reading]) -> Item {
   first = group.marks[0]
   shared = shared_words(group)
   outsiders = readings.filter(reading => not group.marks.any(mark => mark.person == reading.person))
-  crossing =
-    outsiders.flat_map(reading => marks_in(reading)).filter(mark => mark.span.overlaps(shared))
+  crossing = marks_in(outsiders).filter(mark => mark.span.overlaps(shared))
   missing = outsiders.filter(reading => not reading.marks.spans.any(span => span.overlaps(shared)))
+  missed_by = missing.map(reading => reading.person)
+  proof crossing_has_the_other_labels(group, readings, outsiders, crossing)
+  proof only_outsiders_miss(group, readings, outsiders, missing)
+  proof alike_is_no_dispute(group, readings, outsiders)
   kind = kind_of(
     (group.marks + crossing).any(mark => mark.span.label != first.span.label),
     not missing.is_empty(),
     not outsiders.is_empty() or group.marks.any(mark => not mark.span.has_same_words(first.span)),
   )
   id = ItemId { passage, person: first.person, word: first.span.from }
-  Item { id, kind, group, crossing, missed_by: missing.map(reading => reading.person) }
+  Item { id, kind, group, crossing, missed_by }
 }
 
 // The words that all of a group's marks cover. There are some, since each overlaps all the others.
 fn shared_words(group: Group) -> Span {
+  claim never panics
+  claim every word: Int {
+    result.covers(word) == every mark in group.marks { mark.span.covers(word) }
+  }
+
+  claim every span: Span { span.overlaps(result) == reaches(span, group) }
+
   var shared = group.marks[0].span
   for mark in group.marks {
     shared = Span {
@@ -107,6 +192,12 @@ fn shared_words(group: Group) -> Span {
 
 // The words that any of its marks cover.
 pub fn Item.extent(self) -> Span {
+  claim never panics
+  claim every mark in @group.marks { result.from <= mark.span.from and mark.span.to <= result.to }
+  claim any mark in @group.marks { mark.span.from == result.from }
+  claim any mark in @group.marks { mark.span.to == result.to }
+  claim result.label == @group.marks[0].span.label
+
   var extent = @group.marks[0].span
   for mark in @group.marks {
     extent = Span {

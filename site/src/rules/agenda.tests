@@ -1,4 +1,4 @@
-import ./helpers { SmallSpan, readings_of, span }
+import ./helpers { SmallSpan, Team, readings_of, span }
 
 fn items(people: [List<Span>]) -> List<Item> { items_in(0, readings_of(people)) }
 fn kinds(people: [List<Span>]) -> List<Kind> { items(people).map(item => item.kind) }
@@ -23,6 +23,23 @@ test "a piece that's left over from a longer span wasn't missed" {
   expect split[1].missed_by.is_empty() and split[1].labels() == [0, 1]
 }
 
+test "one person in eight is enough for any kind of dispute, whoever it is" {
+  odd_one = each(0..8)
+  var people = List.filled(8, List.filled(1, span(0, 2)))
+  expect kinds(people) == [:unanimous]
+  people[odd_one] = [span(1, 2)]
+  expect kinds(people) == [:boundary]
+  people[odd_one] = [span(0, 2, 1)]
+  expect kinds(people) == [:clash]
+  people[odd_one] = []
+  expect kinds(people) == [:miss] and items(people)[0].missed_by == [odd_one]
+}
+
+test "someone who marked only the edge of a span missed the words that the others share" {
+  found = items([[span(0, 4)], [span(0, 3)], [span(3, 6)]])
+  expect found[0].kind == :miss and found[0].missed_by == [2]
+}
+
 test "the most popular reading is proposed first" {
   item = items([[span(0, 2)], [span(1, 4)], [span(1, 4)]])[0]
   expect item.extent() == span(0, 4)
@@ -37,9 +54,46 @@ test "each mark is in one item, and each item has its own id" (
 ) {
   readings = readings_of([a, b, c].map(spans => spans.map(small => small.span())))
   found = items_in(0, readings)
-  for mark in readings.flat_map(reading => marks_in(reading)) {
+  for mark in marks_in(readings) {
     [item] = found.filter(each => each.group.marks.has(mark))[..] else panic("it isn't in just one")
     expect found.count(other => other.id == item.id) == 1
     expect (item.kind == :unanimous) == readings.all(reading => reading.marks.spans.has(mark.span))
+  }
+}
+
+test "each item is as a word-by-word look at a larger team's marks finds it" (team: Team) {
+  readings = readings_of(team.spans())
+  for item in items_in(0, readings) {
+    marks = item.group.marks
+    var labels = List<Size>(), missed_by = List<Size>(), outsiders = List<Size>()
+    for reading in readings {
+      labels_before = labels.size
+      for word in 0..10 {
+        if marks.all(mark => mark.span.covers(word)) and reading.marks.at(word) is some(found) {
+          labels.push(found.label)
+        }
+      }
+
+      if labels.size == labels_before { missed_by.push(reading.person) }
+      if not marks.any(mark => mark.person == reading.person) { outsiders.push(reading.person) }
+    }
+
+    expected: Kind = if labels.min() != labels.max() {
+      :clash
+    } else if not missed_by.is_empty() {
+      :miss
+    } else if readings.all(reading => reading.marks.spans.has(marks[0].span)) {
+      :unanimous
+    } else {
+      :boundary
+    }
+
+    expect item.kind == expected and item.missed_by == missed_by and item.outsiders() == outsiders
+    expect item.labels() == [Size(0), 1, 2].filter(label => labels.has(label))
+
+    // Each person backs just the span that they marked.
+    backed =
+      item.proposals().flat_map(each => each.people.map(person => Mark { person, span: each.span }))
+    expect backed.sorted_by(mark => mark.person) == marks.sorted_by(mark => mark.person)
   }
 }

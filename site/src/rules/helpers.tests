@@ -17,6 +17,23 @@ pub fn readings_of(people: [List<Span>]) -> List<Reading> {
   List.filled_by(people.size, person => Reading { person, marks: Marks.of(people[person]) })
 }
 
+type TeamSize = Int where 2 <= it <= 8
+
+// From two to eight people, who mark the `common` spans and then each make their own changes.
+// People who all marked at random would hardly ever agree.
+pub data Team { size: TeamSize, common: List<SmallSpan>, changes: List<Change> }
+pub data Change { person: FewWords, area: SmallSpan, erases: Bool }
+
+pub fn Team.spans(self) -> List<List<Span>> {
+  var people = List.filled(@size, marks_of(@common))
+  for change in @changes {
+    edit marks = people[change.person % @size]
+    if change.erases { marks.erase(change.area.span()) } else { marks.put(change.area.span()) }
+  }
+
+  people.map(marks => marks.spans)
+}
+
 // Three labels, three people, and two passages of ten words.
 pub fn small_plan() -> Plan {
   Plan {

@@ -1,0 +1,90 @@
+// The lemmas behind agenda.stet's claims.
+part of agenda
+
+spec fn is_drawn_from(group: Group, readings: [Reading]) -> Bool {
+  has_each_reader_once(readings) and every mark in group.marks { was_made(mark, readings) }
+}
+
+spec fn are_outsiders(outsiders: [Reading], group: Group, readings: [Reading]) -> Bool {
+  outsiders
+    == readings.filter(reading => not group.marks.any(mark => mark.person == reading.person))
+}
+
+// Someone who has a span in the group has no other on its shared words.
+proof fn members_reach_once(group: Group, readings: [Reading]) {
+  require is_drawn_from(group, readings)
+
+  claim every reading in readings {
+    every mark in group.marks {
+      if mark.person == reading.person {
+        reading.marks.spans.has(mark.span)
+          and every span in reading.marks.spans { reaches(span, group) == (span == mark.span) }
+      }
+    }
+  }
+}
+
+proof fn crossing_has_the_other_labels(
+  group: Group,
+  readings: [Reading],
+  outsiders: [Reading],
+  crossing: [Mark],
+) {
+  require is_drawn_from(group, readings), are_outsiders(outsiders, group, readings)
+  require every mark: Mark {
+    crossing.has(mark) == (was_made(mark, outsiders) and reaches(mark.span, group))
+  }
+
+  claim has_clash(group, readings)
+    == (group.marks + crossing).any(mark => mark.span.label != group.marks[0].span.label)
+
+  members_reach_once(group, readings)
+  prove every mark in group.marks { was_made(mark, readings) and reaches(mark.span, group) }
+  prove every mark in crossing {
+    crossing.has(mark) and was_made(mark, readings) and reaches(mark.span, group)
+  }
+
+  prove every reading in readings {
+    every span in reading.marks.spans {
+      if reaches(span, group) {
+        group.marks.has(Mark { person: reading.person, span })
+          or crossing.has(Mark { person: reading.person, span })
+      }
+    }
+  }
+
+  prove has_clash(group, readings)
+    == (group.marks.any(mark => mark.span.label != group.marks[0].span.label)
+      or crossing.any(mark => mark.span.label != group.marks[0].span.label))
+}
+
+proof fn only_outsiders_miss(
+  group: Group,
+  readings: [Reading],
+  outsiders: [Reading],
+  missing: [Reading],
+) {
+  require is_drawn_from(group, readings), are_outsiders(outsiders, group, readings)
+  require missing == outsiders.filter(reading => misses(reading, group))
+
+  claim missing.is_empty() == not any reading in readings { misses(reading, group) }
+  claim every person: Size {
+    missing.map(reading => reading.person).has(person)
+      == any reading in readings { reading.person == person and misses(reading, group) }
+  }
+
+  members_reach_once(group, readings)
+  prove every reading in readings { missing.has(reading) == misses(reading, group) }
+  prove every reading in missing { readings.has(reading) and misses(reading, group) }
+  prove every reading in missing { missing.map(each => each.person).has(reading.person) }
+}
+
+proof fn alike_is_no_dispute(group: Group, readings: [Reading], outsiders: [Reading]) {
+  require is_drawn_from(group, readings), are_outsiders(outsiders, group, readings)
+
+  claim is_alike(group, readings)
+    == (outsiders.is_empty() and every mark in group.marks { mark.span == group.marks[0].span })
+  claim if is_alike(group, readings) { not has_clash(group, readings) }
+
+  members_reach_once(group, readings)
+}

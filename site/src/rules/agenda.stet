@@ -41,14 +41,58 @@ pub fn items_in(passage: Size, readings: [Reading]) -> List<Item> {
   proved require has_each_reader_once(readings)
 
   claim if readings.size < 2 { result.is_empty() }
-  claim every item in result {
-    is_judged_by(item, readings) and blames_fairly(item, readings)
+  claim every item in result { item.id.passage == passage and is_item_of(item, readings) }
+  claim if readings.size >= 2 {
+    every mark: Mark {
+      if was_made(mark, readings) {
+        any item in result { item.group.marks.has(mark) }
+      }
+    }
   }
+
+  claim are_all_apart(result)
 
   if readings.size < 2 { return [] }
   marks = marks_in(readings)
-  items = pairing.pair_up(marks).map(group => item_for(passage, group, readings))
+  groups = pairing.pair_up(marks)
+  proof pairing.each_mark_is_in_one_group(marks, groups)
+  items = groups.map(group => item_for(passage, group, readings))
+  prove every at in 0..items.size {
+    items[at].group == groups[at]
+      and items[at].id.passage == passage
+      and is_item_of(items[at], readings)
+  }
+
+  proof own_marks_keep_items_apart(items, readings)
   items.sorted_by(item => shared_words(item.group).from)
+}
+
+// The item has only marks from these readings, and describes them truly.
+pub spec fn is_item_of(item: Item, readings: [Reading]) -> Bool {
+  opaque
+  first = item.group.marks[0]
+  item.id.person == first.person
+    and item.id.word == first.span.from
+    and is_judged_by(item, readings)
+    and blames_fairly(item, readings)
+    and every mark in item.group.marks { was_made(mark, readings) }
+}
+
+// Two items never have the same id, or the same person's marks on the same words.
+pub spec fn are_apart(a: Item, b: Item) -> Bool {
+  opaque
+  a.id.passage != b.id.passage
+    or (a.id != b.id and every one in a.group.marks {
+      every other in b.group.marks {
+        one.person != other.person or not one.span.overlaps(other.span)
+      }
+    })
+}
+
+pub spec fn are_all_apart(items: [Item]) -> Bool {
+  every i, a in items {
+    every j, b in items { i == j or are_apart(a, b) }
+  }
 }
 
 // The disputes in the order that the meeting takes them, which is one kind at a time.
@@ -61,6 +105,9 @@ pub fn queue(items: [Item]) -> List<Item> {
 
 fn marks_in(readings: [Reading]) -> List<Mark> {
   claim every mark: Mark { result.has(mark) == was_made(mark, readings) }
+  claim if has_each_reader_once(readings) {
+    every mark: Mark { result.count(other => other == mark) <= 1 }
+  }
 
   readings.flat_map(reading => reading.marks.spans.map(span => Mark {
     person: reading.person,

@@ -1,6 +1,8 @@
 // Pairs up the spans that different people put on one passage.
 import ./spans { Span }
 
+part proofs/pairing
+
 pub data Mark { person: Size, span: Span }
 
 fn can_pair(a: Mark, b: Mark) -> Bool { a.person != b.person and a.span.overlaps(b.span) }

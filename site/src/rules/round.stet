@@ -2,8 +2,11 @@
 import json { Json }
 import ./agenda { Item }
 import ./agreement { Tally }
+import ./pairing { Mark }
 import ./spans { Marks, Reading, Span }
 import ./words
+
+part proofs/round
 
 pub data Label { name: Text = "", guideline: Text = "" }
 
@@ -53,7 +56,11 @@ pub fn Round.sheets_fit(self) -> Bool {
 
 pub fn Round.add_person(edit self, name: Str) { @plan.people.push(name) }
 
-pub fn Round.everyone(self) -> List<Size> { List.filled_by(@plan.people.size, person => person) }
+pub fn Round.everyone(self) -> List<Size> {
+  claim result.size == @plan.people.size and every at, person in result { person == at }
+
+  List.filled_by(@plan.people.size, person => person)
+}
 
 pub fn Round.sheets_of(self, person: Size) -> List<Sheet> {
   claim result.size == @plan.passages.size
@@ -82,8 +89,17 @@ pub fn Round.readings(self, passage: Size, people: [Size]) -> List<Reading> {
     .map(person => Reading { person, marks: @sheet(person, passage).marks })
 }
 
-// The passages that at least two of `people` finished.
+// Whether at least two of `people` finished the passage.
+pub spec fn Round.is_compared(self, passage: Size, people: [Size]) -> Bool {
+  passage < @plan.passages.size and people.count(person => @sheet(person, passage).is_finished) >= 2
+}
+
 pub fn Round.compared(self, people: [Size]) -> List<Size> {
+  claim every passage: Size { result.has(passage) == @is_compared(passage, people) }
+  claim every later in 0..result.size {
+    every earlier in 0..later { result[earlier] < result[later] }
+  }
+
   List
     .filled_by(@plan.passages.size, passage => Size(passage))
     .filter(passage => @readings(passage, people).size >= 2)
@@ -98,7 +114,61 @@ pub fn Round.tally(self, people: [Size]) -> Tally {
   tally
 }
 
+// Whether someone made this mark on a passage that they, and someone else, finished.
+pub spec fn Round.is_for_meeting(self, passage: Size, mark: Mark) -> Bool {
+  opaque
+  sheet = @sheet(mark.person, passage)
+  mark.person < @plan.people.size
+    and sheet.is_finished
+    and sheet.marks.spans.has(mark.span)
+    and @is_compared(passage, @everyone())
+}
+
+// An item's kind, and who missed it, go by all who finished its passage and by nobody else.
+pub spec fn Round.accounts_for(self, item: Item) -> Bool {
+  opaque
+  agenda.is_item_of(item, @readings(item.id.passage, @everyone()))
+}
+
 pub fn Round.items(self) -> List<Item> {
-  everyone = @everyone()
-  @compared(everyone).flat_map(passage => agenda.items_in(passage, @readings(passage, everyone)))
+  // Each such mark, in any passage, is in just one item, and no other mark is in any.
+  claim every passage: Size {
+    every mark: Mark {
+      @is_for_meeting(passage, mark)
+        == any item in result { item.id.passage == passage and item.group.marks.has(mark) }
+    }
+  }
+
+  claim agenda.are_all_apart(result)
+
+  claim every item in result { @accounts_for(item) }
+
+  passages = @compared(@everyone())
+  by_passage = passages.map(passage => @items_in(passage))
+  proof passages_add_up(self, passages, by_passage)
+  by_passage.flatten()
+}
+
+fn Round.items_in(self, passage: Size) -> List<Item> {
+  claim if @is_compared(passage, @everyone()) { are_items_of(result, self, passage) }
+
+  readings = @readings(passage, @everyone())
+  prove readings.size == @everyone().count(person => @sheet(person, passage).is_finished)
+  prove every reading in readings {
+    reading.person < @plan.people.size and @sheet(reading.person, passage).is_finished
+  }
+
+  prove every person in 0..@plan.people.size {
+    if @sheet(person, passage).is_finished {
+      @everyone()[person] == person and any reading in readings { reading.person == person }
+    }
+  }
+
+  prove if @is_compared(passage, @everyone()) {
+    every mark: Mark {
+      @is_for_meeting(passage, mark) == agenda.was_made(mark, readings)
+    }
+  }
+
+  agenda.items_in(passage, readings)
 }

@@ -88,3 +88,25 @@ proof fn alike_is_no_dispute(group: Group, readings: [Reading], outsiders: [Read
 
   members_reach_once(group, readings)
 }
+
+proof fn own_marks_keep_items_apart(items: [Item], readings: [Reading]) {
+  require has_each_reader_once(readings), every item in items { is_item_of(item, readings) }
+  require every i, a in items {
+    every j, b in items {
+      i == j or every mark in a.group.marks { not b.group.marks.has(mark) }
+    }
+  }
+
+  claim are_all_apart(items)
+
+  prove every one: Mark {
+    every other: Mark {
+      if was_made(one, readings)
+          and was_made(other, readings)
+          and one.person == other.person
+          and one.span.overlaps(other.span) {
+        one == other
+      }
+    }
+  }
+}

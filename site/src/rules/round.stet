@@ -105,9 +105,36 @@ pub fn Round.compared(self, people: [Size]) -> List<Size> {
     .filter(passage => @readings(passage, people).size >= 2)
 }
 
+// How often those of `people` who finished the passage put one of its words in the category.
+pub spec fn Round.uses_in(self, passage: Int, people: [Size], category: Int) -> Int {
+  opaque
+  text = @plan.passages.get(passage) else return 0
+  agreement.uses_in(words.split(text).size, @readings(passage, people), category, @plan.labels.size)
+}
+
 pub fn Round.tally(self, people: [Size]) -> Tally {
+  // Each word of every compared passage counts once for each of `people` who finished it.
+  claim result.label_count() == @plan.labels.size
+  claim every category in 0..=@plan.labels.size {
+    result.uses(category)
+      == range_list(0, @plan.passages.size).sum(passage => @uses_in(passage, people, category))
+  }
+
+  // A passage's readers are all compared at once, and nothing else goes in.
+  claim before Tally.add_passage(_, word_count, given) {
+    any passage in 0..@plan.passages.size {
+      word_count == words.split(@plan.passages[passage]).size
+        and given == @readings(passage, people)
+    }
+  }
+
   var tally = Tally(@plan.labels.size)
   for passage, text in @plan.passages {
+    invariant tally.label_count() == @plan.labels.size
+    invariant every category in 0..=@plan.labels.size {
+      tally.uses(category) == range_list(0, passage).sum(done => @uses_in(done, people, category))
+    }
+
     tally.add_passage(words.split(text).size, @readings(passage, people))
   }
 

@@ -58,7 +58,14 @@ pub fn Marks.of(spans: [Span]) -> Marks {
   marks
 }
 
-pub fn Marks.at(self, word: Int) -> Span? { @spans.first_where(span => span.covers(word)) }
+pub fn Marks.at(self, word: Int) -> Span? {
+  claim if result is some(found) { @spans.has(found) and found.covers(word) }
+  claim every span in @spans {
+    if span.covers(word) { result == span }
+  }
+
+  @spans.first_where(span => span.covers(word))
+}
 
 // What one person made of a passage that they finished.
 pub data Reading { person: Size, marks: Marks }

@@ -95,6 +95,17 @@ pub spec fn are_all_apart(items: [Item]) -> Bool {
   }
 }
 
+// No two unanimous spans overlap.
+pub spec fn can_all_be_agreed(items: [Item]) -> Bool {
+  every i, a in items {
+    every j, b in items {
+      if i != j and a.id.passage == b.id.passage and a.kind == :unanimous and b.kind == :unanimous {
+        not a.group.marks[0].span.overlaps(b.group.marks[0].span)
+      }
+    }
+  }
+}
+
 // The disputes in the order that the meeting takes them, which is one kind at a time.
 pub fn queue(items: [Item]) -> List<Item> {
   claim is_permutation(result, items.filter(item => item.kind != :unanimous))

@@ -167,13 +167,16 @@ pub fn Round.items(self) -> List<Item> {
   }
 
   claim agenda.are_all_apart(result)
+  claim agenda.can_all_be_agreed(result)
 
   claim every item in result { @accounts_for(item) }
 
   passages = @compared(@everyone())
   by_passage = passages.map(passage => @items_in(passage))
   proof passages_add_up(self, passages, by_passage)
-  by_passage.flatten()
+  items = by_passage.flatten()
+  proof unanimous_items_are_apart(self, items)
+  items
 }
 
 fn Round.items_in(self, passage: Size) -> List<Item> {

@@ -1,8 +1,9 @@
 // A study is a round of marking and then its meeting. Only the functions here can change either,
 // and each says what it leaves alone.
 import json { Json }
-import ./agenda { ItemId }
+import ./agenda { Item, ItemId }
 import ./minutes { Minutes, Ruling }
+import ./pairing
 import ./round { Plan, Round, Sheet }
 
 // There are minutes once the meeting is open.
@@ -62,15 +63,48 @@ pub fn Study.add_person(edit self, name: Str) {
 pub fn Study.open_meeting(edit self) {
   claim identical(@round, old @round) and @minutes is not none
   claim if old @minutes is not none { identical(self, old self) }
-
-  if @minutes is not none { return }
-  var opening = Minutes()
-  for item in @round.items() {
-    if item.kind != :unanimous { continue }
-    opening.settle(item.id, :keep(item.extent())) catch _ { panic("one person's spans overlap") }
+  claim if old @minutes is none and @minutes is some(opening) {
+    agrees_just_the_unanimous(opening, @round.items())
   }
 
-  @minutes = opening
+  // `closeness` would overflow if two spans shared trillions of words.
+  claim never panics except [pairing.closeness]
+
+  if @minutes is none { @minutes = opening_minutes(@round.items()) }
+}
+
+spec fn agrees_just_the_unanimous(opening: Minutes, items: [Item]) -> Bool {
+  opening.notes.is_empty()
+    and opening.general_note.is_empty()
+    and (every id, _ in opening.rulings {
+      any item in items { item.id == id }
+    })
+    and every item in items {
+      if item.kind == :unanimous {
+        opening.rulings.get(item.id) == :keep(item.group.marks[0].span)
+      } else {
+        not opening.rulings.has(item.id)
+      }
+    }
+}
+
+fn opening_minutes(items: [Item]) -> Minutes {
+  proved require agenda.are_all_apart(items), agenda.can_all_be_agreed(items)
+
+  claim agrees_just_the_unanimous(result, items)
+  claim never panics
+
+  var opening = Minutes()
+  for at, item in items {
+    invariant agrees_just_the_unanimous(opening, items[..at])
+
+    if item.kind != :unanimous { continue }
+    opening.settle(item.id, :keep(item.group.marks[0].span)) catch _ {
+      panic("one person's spans overlap")
+    }
+  }
+
+  opening
 }
 
 pub fn Study.settle(edit self, id: ItemId, ruling: Ruling) {

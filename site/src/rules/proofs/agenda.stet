@@ -110,3 +110,14 @@ proof fn own_marks_keep_items_apart(items: [Item], readings: [Reading]) {
     }
   }
 }
+
+// Whoever made one's first mark has a mark in the other too, and those can't overlap.
+pub proof fn unanimous_spans_are_apart(a: Item, b: Item, readings: [Reading]) {
+  claim if is_item_of(a, readings)
+      and is_item_of(b, readings)
+      and are_apart(a, b)
+      and a.id.passage == b.id.passage
+      and b.kind == :unanimous {
+    not a.group.marks[0].span.overlaps(b.group.marks[0].span)
+  }
+}

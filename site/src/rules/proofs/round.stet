@@ -64,3 +64,19 @@ proof fn one_more_passage(
 
   claim are_items_of_all(items + more, round, passages + [passage])
 }
+
+proof fn unanimous_items_are_apart(round: Round, items: [Item]) {
+  require agenda.are_all_apart(items), every item in items { round.accounts_for(item) }
+
+  claim agenda.can_all_be_agreed(items)
+
+  prove every i, a in items {
+    every j, b in items {
+      if i != j and a.id.passage == b.id.passage and b.kind == :unanimous {
+        not a.group.marks[0].span.overlaps(b.group.marks[0].span)
+      }
+    }
+  } by {
+    agenda.unanimous_spans_are_apart(a, b, round.readings(a.id.passage, round.everyone()))
+  }
+}

@@ -2,13 +2,30 @@
 // any number of people, and lets each passage have its own set of readers.
 import ./spans { Reading }
 
+part proofs/agreement
+
+// The proofs about rounding stop at this many words, counting each once for each of its readers.
+// Nothing is refused for it: a browser has no room for such a study.
+const most_uses = 1_000_000_000_000
+
 // Take a word that one person put in some category. `observed` is how often another of its readers
 // put it in the same one, and `chance` is how often they would if the labels were shuffled.
-pub data Score { observed: F64, chance: F64 }
+pub type Score { pub readonly observed: F64, pub readonly chance: F64 }
+
+// This is all that `alpha` needs, and leaves room for rounding.
+spec fn Score.has_alpha(self) -> Bool {
+  opaque
+  0.0 <= @observed <= 4.0 and 0.0 <= @chance <= 1.0 - 1e-13
+}
 
 // In hundredths, so that a verdict goes by the same figure as people see.
 pub fn Score.alpha(self) -> Int {
+  // Agreement that's no better than chance never gets a score above 0.
+  claim if @has_alpha() and @observed <= @chance { result <= 0 }
+
   alpha = (@observed - @chance) / (1.0 - @chance)
+  prove if @has_alpha() { -1e15 <= alpha <= 1e15 }
+  prove if @has_alpha() { -1e18 <= (alpha * 100.0).round() <= 1e18 }
   (alpha * 100.0).round().to_int() else panic("a score's chance is below 1")
 }
 
@@ -30,8 +47,15 @@ pub fn verdict_on(alpha: Int?) -> Verdict {
 // How often a word was put in a category, and the sum of the shares of other readers who agreed.
 data Count { uses: Int = 0, agreeing: F64 = 0.0 }
 
+spec fn Count.is_in_range(self) -> Bool {
+  @uses >= 0 and (@uses > most_uses or 0.0 <= @agreeing <= 2.0 * F64(@uses))
+}
+
 // There's a category for each label, and a last one for the words that were left unmarked.
 pub type Tally { categories: List<Count> }
+  claim every count in @categories { count.is_in_range() }
+
+pub spec fn Tally.total(self) -> Int { @categories.sum(count => count.uses) }
 
 pub spec fn Tally.label_count(self) -> Int { @categories.size - 1 }
 
@@ -98,9 +122,27 @@ pub fn Tally.for_label(self, label: Size) -> Score? { @score([@categories[label]
 // There's no score for a label that was never used, or if every word went in one category, since
 // nobody could then have disagreed by chance.
 fn Tally.score(self, counts: [Count]) -> Score? {
+  proved require every count in counts { count.is_in_range() and count.uses <= @total() }
+  proved require counts.sum(count => count.uses) <= @total()
+
+  claim if @total() <= most_uses and result is some(score) { score.has_alpha() }
+
   total = @categories.sum(count => count.uses)
   uses = counts.sum(count => count.uses)
   if uses == 0 or counts.any(count => count.uses == total) { return none }
   by_chance = counts.sum(count => F64(count.uses) * F64(count.uses - 1) / F64(total - 1))
+  prove identical(counts.sum(count => count.agreeing), agreeing_of(counts))
+  prove identical(by_chance, by_chance_of(counts, total))
+  proof counts_have_alpha(counts, total)
   Score { observed: counts.sum(count => count.agreeing) / F64(uses), chance: by_chance / F64(uses) }
+}
+
+// These are the only two ways to get a Score, so the panic in `Score.alpha` can't be reached.
+// Nothing calls this. It's here for its claim.
+pub fn every_score_has_an_alpha(tally: Tally, label: Size) -> (Int?, Int?) {
+  proved require tally.total() <= most_uses, label < tally.label_count()
+
+  claim never panics
+
+  (tally.overall()?.alpha(), tally.for_label(label)?.alpha())
 }

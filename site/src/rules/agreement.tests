@@ -31,6 +31,7 @@ test "each label has its own score, and an unused one has none" {
 }
 
 expect tally_of(4, [[span(0, 2)], [span(2, 4)]]).overall()?.alpha() == -75
+expect tally_of(100_000, [[span(0, 1)], []]).overall()?.alpha() == 0  // Its chance is nearly 1.
 expect tally_of(4, [[], []]).overall() is none
 expect tally_of(4, [[span(0, 4)], [span(0, 4)]]).for_label(0) is none
 expect tally_of(4, [[span(0, 2)]]).overall() is none

@@ -78,11 +78,12 @@ pub spec fn is_item_of(item: Item, readings: [Reading]) -> Bool {
     and every mark in item.group.marks { was_made(mark, readings) }
 }
 
-// Two items never have the same id, or the same person's marks on the same words.
+// Two items never have the same id, or the same person's marks on the same words, and they couldn't
+// have been paired as one.
 pub spec fn are_apart(a: Item, b: Item) -> Bool {
   opaque
   a.id.passage != b.id.passage
-    or (a.id != b.id and every one in a.group.marks {
+    or (a.id != b.id and not pairing.can_join(a.group, b.group) and every one in a.group.marks {
       every other in b.group.marks {
         one.person != other.person or not one.span.overlaps(other.span)
       }

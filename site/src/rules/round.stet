@@ -202,3 +202,19 @@ fn Round.items_in(self, passage: Size) -> List<Item> {
 
   agenda.items_in(passage, readings)
 }
+
+// Nobody has to discuss a span that all of a passage's readers marked alike.
+pub proof fn agreement_is_never_disputed(round: Round, item: Item, mark: Mark) {
+  require round.items().has(item), item.group.marks.has(mark)
+  require agenda.all_marked(round.readings(item.id.passage, round.everyone()), mark.span)
+
+  claim item.kind == :unanimous and item.group.marks[0].span == mark.span
+
+  readings = round.readings(item.id.passage, round.everyone())
+  prove round.is_for_meeting(item.id.passage, mark)
+  prove every reading in readings {
+    round.is_for_meeting(item.id.passage, Mark { ..mark, person: reading.person })
+  }
+
+  agenda.common_span_is_unanimous(round.items(), item, readings, mark)
+}

@@ -97,6 +97,10 @@ proof fn own_marks_keep_items_apart(items: [Item], readings: [Reading]) {
     }
   }
 
+  require every a in items {
+    every b in items { not pairing.can_join(a.group, b.group) }
+  }
+
   claim are_all_apart(items)
 
   prove every one: Mark {
@@ -120,4 +124,52 @@ pub proof fn unanimous_spans_are_apart(a: Item, b: Item, readings: [Reading]) {
       and b.kind == :unanimous {
     not a.group.marks[0].span.overlaps(b.group.marks[0].span)
   }
+}
+
+pub spec fn all_marked(readings: [Reading], span: Span) -> Bool {
+  every reading in readings { reading.marks.spans.has(span) }
+}
+
+// Nobody has another span on those words for it to be paired with.
+proof fn common_span_pairs_with_itself(item: Item, readings: [Reading], mark: Mark) {
+  claim if is_item_of(item, readings)
+      and all_marked(readings, mark.span)
+      and item.group.marks.has(mark) {
+    every other in item.group.marks { other.span == mark.span }
+  }
+}
+
+// If another item had someone's copy of the span, the two could have been paired.
+pub proof fn common_span_is_unanimous(items: [Item], item: Item, readings: [Reading], mark: Mark) {
+  require are_all_apart(items),
+    items.has(item),
+    item.group.marks.has(mark),
+    all_marked(readings, mark.span)
+  require every other in items {
+    other.id.passage != item.id.passage or is_item_of(other, readings)
+  }
+
+  require every reading in readings {
+    any other in items {
+      other.id.passage == item.id.passage
+        and other.group.marks.has(Mark { ..mark, person: reading.person })
+    }
+  }
+
+  claim item.kind == :unanimous and item.group.marks[0].span == mark.span
+
+  common_span_pairs_with_itself(item, readings, mark)
+  prove every reading in readings {
+    every other in items {
+      if other.id.passage == item.id.passage
+          and other.group.marks.has(Mark { ..mark, person: reading.person }) {
+        other == item
+      }
+    }
+  } by {
+    common_span_pairs_with_itself(other, readings, Mark { ..mark, person: reading.person })
+    prove not are_apart(item, other)
+  }
+
+  prove is_alike(item.group, readings)
 }

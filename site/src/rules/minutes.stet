@@ -36,6 +36,13 @@ pub fn Minutes.obstacle(self, id: ItemId, ruling: Ruling) -> Span? {
   claim (result is none)
     == every other_id, other in @rulings { not conflict(id, ruling, other_id, other) }
 
+  // A ruling is only ever blocked by another item's span, on the same words of the same passage.
+  claim if result is some(agreed) {
+    ruling is :keep(span) and span.overlaps(agreed) and any other_id, other in @rulings {
+      other_id != id and other_id.passage == id.passage and other == :keep(agreed)
+    }
+  }
+
   for other_id, other in @rulings {
     if other is :keep(agreed) and conflict(id, ruling, other_id, other) { return agreed }
   }
@@ -65,8 +72,20 @@ pub fn Minutes.reopen(edit self, id: ItemId) {
 
 // The first unsettled dispute after `current`, going round to any that were skipped.
 pub fn Minutes.next_open(self, queue: [Item], current: ItemId?) -> ItemId? {
+  // The meeting is sent on to its outcome only when no other dispute is open.
+  claim (result is none) == every item in queue { item.id == current or @rulings.has(item.id) }
+  claim if result is some(id) {
+    id != current and not @rulings.has(id) and any item in queue { item.id == id }
+  }
+
   start = queue.find_where(item => item.id == current) else 0
   for step in 0..queue.size {
+    invariant every at, item in queue {
+      if start <= at < start + step or at + queue.size < start + step {
+        item.id == current or @rulings.has(item.id)
+      }
+    }
+
     id = queue[(start + step) % queue.size].id
     if id != current and not @rulings.has(id) { return id }
   }
@@ -87,8 +106,21 @@ pub fn Minutes.agreed(self, passage: Size) -> List<Span> {
       == any id, ruling in @rulings { id.passage == passage and ruling == :keep(span) }
   }
 
+  // Each ends before the next begins, so no word is drawn or downloaded with two labels.
+  claim every at in 1..result.size { result[at - 1].to <= result[at].from }
+
   var kept = List<Span>()
   for id, ruling in @rulings {
+    invariant every span: Span {
+      kept.has(span) == any done, other in @rulings {
+        not _rest.has(done) and done.passage == passage and other == :keep(span)
+      }
+    }
+
+    invariant every later in 0..kept.size {
+      every earlier in 0..later { not kept[earlier].overlaps(kept[later]) }
+    }
+
     if id.passage == passage and ruling is :keep(span) { kept.push(span) }
   }
 

@@ -1,6 +1,6 @@
 import test_tabs { css, open_tab }
 import ./rules/fixtures { saved_meeting, saved_turns }
-import ./views/steps { marked_as }
+import ./views/steps { example_lobby, marked_as, settle_as }
 
 with test_tabs
 
@@ -23,4 +23,33 @@ test "the studies that a browser saved in January 2027 are still there, as they 
   expect tab.texts(css(".note > *"))[..3]
     == ["Person", "No titles.", "“O'Shea” is marked Person in passage 1."]
   expect tab.value("Anything else?") == "Meet again in March."
+}
+
+test "changing or deleting one study leaves the others alone" {
+  tab = example_lobby()
+  tab.click("Coding Agreement Meeting")
+  tab.add_file("turns.json", "application/json", saved_turns.bytes)
+  tab.drop_files(css(".drop-zone"), ["turns.json"])
+  for target in ["Open the meeting", "Show the marks", "Coding Agreement Meeting"] {
+    tab.click(target)
+  }
+
+  expect tab.texts(css(".list small"))
+    == ["Meeting opened · Ana, Ben, Cy, Dee, Eli", "Taking turns · Amara, Ben, Chloé, Guest"]
+  for target in ["Delete Saved in January", "Delete"] { tab.click(target) }
+  expect tab.texts(css(".list small")) == ["Taking turns · Amara, Ben, Chloé, Guest"]
+
+  // A tab that's still at the deleted study's address mustn't be given the next one.
+  tab.click("See an example meeting")
+  expect tab.address() == "/?study=3"
+}
+
+test "opening an earlier copy of a study keeps the later one" {
+  tab = open_tab("/")
+  for target in ["See an example meeting", "Disputes"] { tab.click(target) }
+  settle_as(tab, "council", "Chloé")
+  for target in ["Coding Agreement Meeting", "See an example meeting"] { tab.click(target) }
+  expect tab.is_visible("0 of 12 disputes settled")
+  tab.visit("/?study=1")
+  expect tab.is_visible("1 of 12 disputes settled")
 }

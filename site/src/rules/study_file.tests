@@ -19,6 +19,23 @@ test "a file whose parts don't fit is refused" {
   for (good, bad) in damage { expect read(text.replace(good, bad)) is none }
 }
 
+test "a file is refused for a mark that's just out of place, even on an unfinished passage" {
+  paris = `[[1,3],{"marks":{"spans":[{"from":5,"to":6,"label":1}`
+  (good, bad) = each(
+    ("[1,3]", "[5,3]"),
+    ("[1,3]", "[1,4]"),
+    (`"to":6`, `"to":7`),
+    (`"to":6`, `"to":5`),
+    (`"label":1`, `"label":3`),
+    (`"label":1}`, `"label":1},{"from":4,"to":6,"label":0}`),
+  )
+  expect read(saved_turns.replace(paris, paris.replace(good, bad))) is none
+}
+
+test "a file is refused if its rulings give a word two labels" {
+  expect read(saved_meeting.replace(`"keep":{"from":0,"to":2,`, `"keep":{"from":0,"to":6,`)) is none
+}
+
 fn opened(saved: Str) -> Study { read(saved) else panic("a saved study no longer opens") }
 
 fn spans_text(plan: Plan, passage: Size, marked: [Span]) -> Text {

@@ -1,5 +1,5 @@
 import test_tabs { css, open_tab }
-import ./steps { example_disputes, example_meeting, mark_words, settle_as }
+import ./steps { example_disputes, example_meeting, mark_words, marked_as, settle_as }
 
 with test_tabs
 
@@ -73,6 +73,16 @@ test "emptying a note leaves its dispute settled, and reopening that leaves its 
   tab.click("Reopen")
   expect tab.is_visible("0 of 12 disputes settled")
   expect tab.value("What should they add?") == "None at all."
+}
+
+test "the meeting may overrule a span that everyone marked alike" {
+  tab = example_disputes()
+  tab.click(css(".kind", showing: "Full agreements"))
+  tab.press("right")
+  settle_as(tab, "1998 , settled", "Leave it unmarked")
+  expect tab.is_visible("Everyone marked this alike")
+  tab.click("Outcome")
+  expect marked_as(tab, "Time") == ["Saturday", "Monday", "March", "14 June"]
 }
 
 test "a chair and a note-taker can work at once in two tabs" {

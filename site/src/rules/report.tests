@@ -1,5 +1,7 @@
+import ./fixtures { saved_meeting }
 import ./helpers { finished, small_plan, span }
 import ./study { Study }
+import ./study_file
 
 // The second passage has only one reader, and the miss is left unsettled.
 fn held() -> (Round, Minutes) {
@@ -60,4 +62,36 @@ test "the minutes have the scores, the notes and every ruling" {
 
     None.
     """
+}
+
+// These figures were worked out apart from the page, from the textbook's definition of alpha.
+test "the minutes' scores are those of the whole team" {
+  saved = study_file.read(saved_meeting) else panic("the study opens")
+  expect score_lines(saved.round)[..4] == [
+    "Overall: 0.73 (Tentative)",
+    "Person: 0.75 (Tentative)",
+    "Place: 0.60 (Needs work)",
+    "Amount: 0.80 (Reliable)",
+  ]
+}
+
+test "the agreed labels have every compared passage, each with its own spans and open disputes" {
+  var meeting = Study(Plan { ..small_plan(), passages: List.filled(30, "a b") })
+  var expected = List<AgreedPassage>()
+  for passage in 0..30 {
+    label = passage % 3
+    unsettled = passage % 2
+    meeting.set_sheet(passage % 3, passage, finished([span(0, 1, label)]))
+    meeting.set_sheet(
+      (passage + 1) % 3,
+      passage,
+      finished([span(0, 1, label), span(1, 2)][..1 + unsettled]),
+    )
+    agreed = AgreedSpan { start: 0, end: 1, text: "a", label: small_plan().labels[label].name }
+    expected.push(AgreedPassage { passage: passage + 1, text: "a b", spans: [agreed], unsettled })
+  }
+
+  meeting.open_meeting()
+  lines = agreed_lines(meeting.round, meeting.minutes else panic("the meeting is open")).lines()
+  expect lines.map(line => json.decode<AgreedPassage>(line)) == expected
 }

@@ -1,5 +1,9 @@
 import test_tabs { css, open_tab }
-import ./steps { guests_turn, mark_words }
+import ../rules/fixtures { saved_meeting }
+import ../rules/helpers { finished, small_plan, span }
+import ../rules/study { Study }
+import ../rules/study_file
+import ./steps { guests_turn, mark_words, opened_file }
 
 with test_tabs
 
@@ -14,4 +18,29 @@ test "opening the meeting ends a turn in another tab, and leaves its unfinished 
   expect guest.is_visible("Passage 6 · finished by Amara, Ben")
   expect guest.count(css(".bar[data-name=Guest]")) == 0
     and guest.count(css(".bar[data-name=Amara]")) == 23
+}
+
+test "each of five people has their finished marks drawn, and no others" {
+  tab = opened_file(saved_meeting)
+  bars = ["Ana", "Ben", "Cy", "Dee", "Eli"].map(name => css(".bar[data-name={name}]"))
+  tab.click("Marks")
+  expect bars.map(bar => tab.count(bar)) == [9, 11, 10, 8, 5]
+  tab.click("Disputes")
+  expect tab.is_visible("Label clash in passage 3")
+  expect bars.map(bar => tab.count(bar)) == [2, 4, 3, 2, 2]
+  tab.click(css(".entry", showing: "北京"))
+  expect bars.map(bar => tab.count(bar)) == [3, 3, 3, 3, 0]
+}
+
+test "a passage is compared whichever two people finished it" {
+  var late = Study(small_plan())
+  for person in 1..3 { late.set_sheet(person, 1, finished([span(0, 2)])) }
+  late.set_sheet(0, 0, finished([span(0, 2)]))
+  tab = opened_file(study_file.write(late))
+  expect tab.is_visible("1 of 2 passages can be compared.")
+  for target in ["Open the meeting", "Show the marks"] { tab.click(target) }
+  expect tab.texts(css(".figure")) == ["1.00", "0", "0", "0"]
+  tab.click("Outcome")
+  expect tab.texts(css("mark")) == ["k l"] and tab.count(css("article"), showing: "Left out") == 1
+  expect tab.texts(css("article:last-child small")) == ["Passage 2"]
 }

@@ -1,5 +1,6 @@
 import test_tabs { css }
-import ./steps { example_meeting }
+import ../rules/fixtures { saved_meeting }
+import ./steps { example_meeting, opened_file }
 
 with test_tabs
 
@@ -18,6 +19,23 @@ test "the example's figures are right" {
     "Amara and Ben 6 0.75 0.90 0.53 0.62 0.73",
     "Amara and Chloé 5 0.87 0.94 0.69 0.77 1.00",
     "Ben and Chloé 5 0.81 0.93 0.64 0.91 0.64",
+  ]
+}
+
+// So were these.
+test "each two of five people are compared on the passages that both finished" {
+  tab = opened_file(saved_meeting)
+  expect tab.texts(css("#by-pair tbody tr")) == [
+    "Ana and Ben 3 0.82 0.88 0.74 1.00",
+    "Ana and Cy 3 0.75 0.78 0.57 1.00",
+    "Ana and Dee 3 0.60 0.68 0.14 0.65",
+    "Ana and Eli 2 0.70 0.84 0.72 0.64",
+    "Ben and Cy 3 0.89 0.88 0.87 1.00",
+    "Ben and Dee 3 0.54 0.57 0.27 0.65",
+    "Ben and Eli 2 0.85 1.00 0.92 0.64",
+    "Cy and Dee 3 0.64 0.68 0.35 0.65",
+    "Cy and Eli 2 0.75 0.84 0.72 0.64",
+    "Dee and Eli 2 0.55 0.63 0.13 1.00",
   ]
 }
 

@@ -13,6 +13,13 @@ pub fn example_meeting() -> BrowserTab {
   tab
 }
 
+pub fn opened_file(text: Str) -> BrowserTab {
+  tab = open_tab("/")
+  tab.add_file("study.json", "application/json", text.bytes)
+  tab.drop_files(css(".drop-zone"), ["study.json"])
+  tab
+}
+
 pub fn guests_turn() -> BrowserTab {
   tab = example_lobby()
   tab.click("Take Guest’s turn")

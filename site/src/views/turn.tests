@@ -16,6 +16,14 @@ test "nobody's marks show outside their own turn, even after a reload" {
   expect tab.texts(css("mark")) == ["who has"]
 }
 
+test "even a passage that was finished with no marks is shown only after asking who's there" {
+  tab = guests_turn()
+  for target in ["Finish passage", "End my turn", "Take Guest’s turn"] { tab.click(target) }
+  expect tab.is_visible("Are you Guest?")
+  tab.click("Cancel")
+  expect tab.is_visible("Whose turn is it?")
+}
+
 test "finishing goes on to the next unfinished passage, and can be taken back" {
   tab = guests_turn()
   for target in ["Finish passage", "Passage 6", "Finish passage"] { tab.click(target) }

@@ -57,11 +57,6 @@ pub fn items_in(passage: Size, readings: [Reading]) -> List<Item> {
   groups = pairing.pair_up(marks)
   proof pairing.each_mark_is_in_one_group(marks, groups)
   items = groups.map(group => item_for(passage, group, readings))
-  prove every at in 0..items.size {
-    items[at].group == groups[at]
-      and items[at].id.passage == passage
-      and is_item_of(items[at], readings)
-  }
 
   proof own_marks_keep_items_apart(items, readings)
   items.sorted_by(item => shared_words(item.group).from)

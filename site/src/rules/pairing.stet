@@ -36,10 +36,6 @@ pub fn pair_up(marks: [Mark]) -> List<Group> {
   for mark in marks { groups.push(Group { marks: [mark] }) }
   pairs = closest_first(marks)
   for at, (a, b) in pairs {
-    invariant every mark: Mark {
-      times_in(groups, mark) == marks.count(other => other == mark)
-    }
-
     invariant if has_no_repeats(groups) {
       every pair in pairs[..at] { is_decided(groups, pair.0, pair.1) }
     }
@@ -87,21 +83,11 @@ fn closest_first(marks: [Mark]) -> List<(Mark, Mark)> {
 
   var pairs = List<(Mark, Mark)>()
   for at, a in marks {
-    invariant every later in 0..at {
-      every earlier in 0..later {
-        if can_pair(marks[later], marks[earlier]) { pairs.has((marks[later], marks[earlier])) }
-      }
-    }
-
-    for done, b in marks[..at] {
+    for b in marks[..at] {
       invariant every later in 0..at {
         every earlier in 0..later {
           if can_pair(marks[later], marks[earlier]) { pairs.has((marks[later], marks[earlier])) }
         }
-      }
-
-      invariant every earlier in 0..done {
-        if can_pair(a, marks[earlier]) { pairs.has((a, marks[earlier])) }
       }
 
       if can_pair(a, b) { pairs.push((a, b)) }

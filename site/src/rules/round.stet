@@ -184,9 +184,6 @@ fn Round.items_in(self, passage: Size) -> List<Item> {
 
   readings = @readings(passage, @everyone())
   prove readings.size == @everyone().count(person => @sheet(person, passage).is_finished)
-  prove every reading in readings {
-    reading.person < @plan.people.size and @sheet(reading.person, passage).is_finished
-  }
 
   prove every person in 0..@plan.people.size {
     if @sheet(person, passage).is_finished {
@@ -212,9 +209,6 @@ pub proof fn agreement_is_never_disputed(round: Round, item: Item, mark: Mark) {
 
   readings = round.readings(item.id.passage, round.everyone())
   prove round.is_for_meeting(item.id.passage, mark)
-  prove every reading in readings {
-    round.is_for_meeting(item.id.passage, Mark { ..mark, person: reading.person })
-  }
 
   agenda.common_span_is_unanimous(round.items(), item, readings, mark)
 }

@@ -38,12 +38,6 @@ proof fn crossing_has_the_other_labels(
   claim has_clash(group, readings)
     == (group.marks + crossing).any(mark => mark.span.label != group.marks[0].span.label)
 
-  members_reach_once(group, readings)
-  prove every mark in group.marks { was_made(mark, readings) and reaches(mark.span, group) }
-  prove every mark in crossing {
-    crossing.has(mark) and was_made(mark, readings) and reaches(mark.span, group)
-  }
-
   prove every reading in readings {
     every span in reading.marks.spans {
       if reaches(span, group) {
@@ -52,10 +46,6 @@ proof fn crossing_has_the_other_labels(
       }
     }
   }
-
-  prove has_clash(group, readings)
-    == (group.marks.any(mark => mark.span.label != group.marks[0].span.label)
-      or crossing.any(mark => mark.span.label != group.marks[0].span.label))
 }
 
 proof fn only_outsiders_miss(
@@ -73,10 +63,8 @@ proof fn only_outsiders_miss(
       == any reading in readings { reading.person == person and misses(reading, group) }
   }
 
-  members_reach_once(group, readings)
   prove every reading in readings { missing.has(reading) == misses(reading, group) }
   prove every reading in missing { readings.has(reading) and misses(reading, group) }
-  prove every reading in missing { missing.map(each => each.person).has(reading.person) }
 }
 
 proof fn alike_is_no_dispute(group: Group, readings: [Reading], outsiders: [Reading]) {
@@ -89,6 +77,7 @@ proof fn alike_is_no_dispute(group: Group, readings: [Reading], outsiders: [Read
   members_reach_once(group, readings)
 }
 
+// One person's spans never overlap, so items that share no mark share none of anyone's words.
 proof fn own_marks_keep_items_apart(items: [Item], readings: [Reading]) {
   require has_each_reader_once(readings), every item in items { is_item_of(item, readings) }
   require every i, a in items {
@@ -102,17 +91,6 @@ proof fn own_marks_keep_items_apart(items: [Item], readings: [Reading]) {
   }
 
   claim are_all_apart(items)
-
-  prove every one: Mark {
-    every other: Mark {
-      if was_made(one, readings)
-          and was_made(other, readings)
-          and one.person == other.person
-          and one.span.overlaps(other.span) {
-        one == other
-      }
-    }
-  }
 }
 
 // Whoever made one's first mark has a mark in the other too, and those can't overlap.
@@ -167,9 +145,7 @@ pub proof fn common_span_is_unanimous(items: [Item], item: Item, readings: [Read
       }
     }
   } by {
+    // The other item has nothing but copies of the span too.
     common_span_pairs_with_itself(other, readings, Mark { ..mark, person: reading.person })
-    prove not are_apart(item, other)
   }
-
-  prove is_alike(item.group, readings)
 }

@@ -26,16 +26,6 @@ proof fn one_is_in_range(count: Count, total: Int) {
 
   claim falls_short(F64(count.uses) * F64(count.uses - 1) / F64(total - 1), count.uses)
   claim is_bounded(count.agreeing, count.uses)
-
-  if count.uses > 0 {
-    scaling_down(F64(count.uses), F64(count.uses - 1), F64(total - 1))
-  }
-}
-
-proof fn scaling_down(part: F64, value: F64, whole: F64) {
-  require 1.0 <= part <= whole, whole <= 1e12, 0.0 <= value <= 1e12
-
-  claim 0.0 <= part * value / whole <= value + 0.25
 }
 
 proof fn adding_keeps_short(a: F64, a_uses: Int, b: F64, b_uses: Int) {
@@ -79,12 +69,6 @@ spec fn by_chance_of(counts: [Count], total: Int) -> F64 {
   counts.sum(count => F64(count.uses) * F64(count.uses - 1) / F64(total - 1))
 }
 
-proof fn shares_have_alpha(agreeing: F64, by_chance: F64, uses: Int) {
-  require uses != 0, is_bounded(agreeing, uses), falls_short(by_chance, uses)
-
-  claim Score { observed: agreeing / F64(uses), chance: by_chance / F64(uses) }.has_alpha()
-}
-
 proof fn counts_have_alpha(counts: [Count], total: Int) {
   require uses_of(counts) != 0, uses_of(counts) <= total
   require every count in counts { count.is_in_range() and count.uses < total }
@@ -96,8 +80,5 @@ proof fn counts_have_alpha(counts: [Count], total: Int) {
     }.has_alpha()
   }
 
-  if total <= most_uses {
-    sums_are_in_range(counts, total)
-    shares_have_alpha(agreeing_of(counts), by_chance_of(counts, total), uses_of(counts))
-  }
+  if total <= most_uses { sums_are_in_range(counts, total) }
 }

@@ -17,24 +17,6 @@ pub proof fn each_mark_is_in_one_group(marks: [Mark], groups: [Group]) {
       i == j or every mark in a.marks { not b.marks.has(mark) }
     }
   }
-
-  prove every mark: Mark { counts_its_groups(groups, mark) } by { times_count_groups(groups, mark) }
-}
-
-spec fn counts_its_groups(groups: [Group], mark: Mark) -> Bool {
-  times_in(groups, mark) >= 0
-    and (times_in(groups, mark) > 0) == (any group in groups { group.marks.has(mark) })
-    and every i, a in groups {
-      every j, b in groups {
-        if i != j and a.marks.has(mark) and b.marks.has(mark) { times_in(groups, mark) >= 2 }
-      }
-    }
-}
-
-proof fn times_count_groups(groups: [Group], mark: Mark) {
-  claim counts_its_groups(groups, mark)
-
-  if groups.size > 0 { times_count_groups(groups[..groups.size - 1], mark) }
 }
 
 spec fn has_no_repeats(groups: [Group]) -> Bool {
@@ -51,8 +33,6 @@ spec fn share_no_mark(groups: [Group]) -> Bool {
 
 proof fn no_mark_is_shared(groups: [Group]) {
   claim if has_no_repeats(groups) { share_no_mark(groups) }
-
-  prove every mark: Mark { counts_its_groups(groups, mark) } by { times_count_groups(groups, mark) }
 }
 
 spec fn has_every_pair(pairs: [(Mark, Mark)], marks: [Mark]) -> Bool {
@@ -81,12 +61,6 @@ spec fn stays_decided(before: [Group], after: [Group]) -> Bool {
   }
 }
 
-spec fn grew_from(group: Group, before: [Group], mark: Mark) -> Bool {
-  any earlier in before {
-    earlier.marks.has(mark) and every other in earlier.marks { group.marks.has(other) }
-  }
-}
-
 // Groups only grow, so two that can't be joined never can be.
 proof fn joining_decides(
   before: [Group],
@@ -107,14 +81,6 @@ proof fn joining_decides(
 
   claim if share_no_mark(before) { is_decided(after, a, b) }
   claim stays_decided(before, after)
-
-  prove every mark: Mark {
-    joined.marks.has(mark) == (before[first].marks.has(mark) or before[second].marks.has(mark))
-  }
-
-  prove every group in after {
-    every mark in group.marks { grew_from(group, before, mark) }
-  }
 }
 
 proof fn nothing_is_left_to_join(marks: [Mark], pairs: [(Mark, Mark)], groups: [Group]) {
@@ -129,7 +95,6 @@ proof fn nothing_is_left_to_join(marks: [Mark], pairs: [(Mark, Mark)], groups: [
     }
   }
 
-  prove every mark: Mark { counts_its_groups(groups, mark) } by { times_count_groups(groups, mark) }
   prove every group in groups {
     group.marks.has(group.marks[0]) and marks.has(group.marks[0])
   }

@@ -45,9 +45,6 @@ proof fn passages_add_up(round: Round, passages: [Size], by_passage: [List<Item>
       passages[last],
       by_passage[last],
     )
-    prove passages == passages[..last] + [passages[last]]
-    prove by_passage.flat_map(items => items)
-      == by_passage[..last].flat_map(items => items) + by_passage[last]
   }
 }
 

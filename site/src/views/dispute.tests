@@ -1,5 +1,9 @@
 import test_tabs { css, open_tab }
-import ./steps { example_disputes, example_meeting, mark_words, marked_as, settle_as }
+import ../rules/helpers { finished, small_plan, span }
+import ../rules/round
+import ../rules/study { Study }
+import ../rules/study_file
+import ./steps { example_disputes, example_meeting, mark_words, marked_as, opened_file, settle_as }
 
 with test_tabs
 
@@ -109,4 +113,18 @@ test "Escape first lets go of the words, and then leaves the dispute unsettled" 
   expect tab.count(css(".selected")) == 0 and tab.is_visible("Cancel")
   tab.press("escape")
   expect not tab.is_visible("Cancel") and tab.is_visible("0 of 12 disputes settled")
+}
+
+test "someone who marked part of a disputed name isn't said to have left it unmarked" {
+  var bank = Study(Plan { ..small_plan(), passages: ["Bank of New York Mellon"] })
+  for person, marked in [span(0, 5), span(0, 4), span(4, 5)] {
+    bank.set_sheet(person, 0, finished([marked]))
+  }
+
+  bank.open_meeting()
+  tab = opened_file(study_file.write(bank))
+  for target in ["Disputes", css(".entry", showing: "Bank")] { tab.click(target) }
+  expect tab.texts(css(".choice:last-child > *")) == ["No span of its own", "Cy"]
+  expect tab.is_visible("Boundary quibble in passage 1")
+  expect tab.is_visible("Cy has “Mellon” as Red. That has its own place in the queue.")
 }

@@ -200,8 +200,9 @@ fn item_for(passage: Size, group: Group, readings: [Reading]) -> Item {
   // of.
   claim every person in result.missed_by {
     any reading in readings {
-      reading.person == person
-        and not reading.marks.spans.any(span => span.overlaps(shared_words(group)))
+      reading.person == person and every span in reading.marks.spans {
+        every mark in group.marks { not span.overlaps(mark.span) }
+      }
     }
   }
 

@@ -13,7 +13,7 @@ test "the studies that a browser saved in January 2027 are still there, as they 
   expect tab.is_visible("Passage 2 of 4") and marked_as(tab, "Place") == ["서울"]
 
   tab.visit("/?study=2")
-  expect tab.texts(css(".figure")) == ["0.73", "3", "3", "3"]
+  expect tab.texts(css(".figure")) == ["0.73", "4", "3", "2"]
   expect tab.is_visible("7 of 9 disputes settled")
   tab.click("Outcome")
   expect marked_as(tab, "Person") == ["O'Shea", "Chloe\u{301}", "Mellon", "Kim Lee"]

@@ -23,7 +23,7 @@ pub data Item {
   key id: ItemId,
   kind: Kind,
   group: Group,
-  // Other people's marks on the same words, which were paired with something else.
+  // The marks on any of its words by those who have no span in the group.
   crossing: List<Mark>,
   missed_by: List<Size>,
 }
@@ -128,7 +128,9 @@ spec fn reaches(span: Span, group: Group) -> Bool {
 }
 
 spec fn misses(reading: Reading, group: Group) -> Bool {
-  every span in reading.marks.spans { not reaches(span, group) }
+  every span in reading.marks.spans {
+    every mark in group.marks { not span.overlaps(mark.span) }
+  }
 }
 
 pub spec fn was_made(mark: Mark, readings: [Reading]) -> Bool {
@@ -152,7 +154,7 @@ spec fn is_alike(group: Group, readings: [Reading]) -> Bool {
   }
 }
 
-// What each kind means, going by what all the readers did with the group's shared words.
+// What each kind means, going by what all the readers did with the group's words.
 pub spec fn is_judged_by(item: Item, readings: [Reading]) -> Bool {
   clashes = has_clash(item.group, readings)
   is_missed = any reading in readings { misses(reading, item.group) }
@@ -162,7 +164,7 @@ pub spec fn is_judged_by(item: Item, readings: [Reading]) -> Bool {
     and (item.kind == :unanimous) == is_alike(item.group, readings)
 }
 
-// Those who are said to have missed it are just the readers who marked none of its shared words.
+// Those who are said to have missed it are just the readers who marked none of its words.
 pub spec fn blames_fairly(item: Item, readings: [Reading]) -> Bool {
   every person: Size {
     item.missed_by.has(person)
@@ -209,20 +211,23 @@ fn item_for(passage: Size, group: Group, readings: [Reading]) -> Item {
   first = group.marks[0]
   shared = shared_words(group)
   outsiders = readings.filter(reading => not group.marks.any(mark => mark.person == reading.person))
-  crossing = marks_in(outsiders).filter(mark => mark.span.overlaps(shared))
-  missing = outsiders.filter(reading => not reading.marks.spans.any(span => span.overlaps(shared)))
+  crossing = marks_in(outsiders).filter(mark => touches(mark.span, group))
+  rivals = crossing.filter(mark => mark.span.overlaps(shared))
+  missing = outsiders.filter(reading => not reading.marks.spans.any(span => touches(span, group)))
   missed_by = missing.map(reading => reading.person)
-  proof crossing_has_the_other_labels(group, readings, outsiders, crossing)
+  proof rivals_have_the_other_labels(group, readings, outsiders, rivals)
   proof only_outsiders_miss(group, readings, outsiders, missing)
   proof alike_is_no_dispute(group, readings, outsiders)
   kind = kind_of(
-    (group.marks + crossing).any(mark => mark.span.label != first.span.label),
+    (group.marks + rivals).any(mark => mark.span.label != first.span.label),
     not missing.is_empty(),
     not outsiders.is_empty() or group.marks.any(mark => not mark.span.has_same_words(first.span)),
   )
   id = ItemId { passage, person: first.person, word: first.span.from }
   Item { id, kind, group, crossing, missed_by }
 }
+
+fn touches(span: Span, group: Group) -> Bool { group.marks.any(mark => span.overlaps(mark.span)) }
 
 // The words that all of a group's marks cover. There are some, since each overlaps all the others.
 fn shared_words(group: Group) -> Span {
@@ -265,9 +270,11 @@ pub fn Item.extent(self) -> Span {
   extent
 }
 
-// The labels that are at stake, in order.
+// The labels that are at stake, which are those on its shared words, in order.
 pub fn Item.labels(self) -> List<Size> {
-  distinct((@group.marks + @crossing).map(mark => mark.span.label))
+  shared = shared_words(@group)
+  marks = (@group.marks + @crossing).filter(mark => mark.span.overlaps(shared))
+  distinct(marks.map(mark => mark.span.label))
 }
 
 // Those who have no span in the group, whether they missed its words or marked them as part of

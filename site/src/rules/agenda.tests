@@ -35,9 +35,11 @@ test "one person in eight is enough for any kind of dispute, whoever it is" {
   expect kinds(people) == [:miss] and items(people)[0].missed_by == [odd_one]
 }
 
-test "someone who marked only the edge of a span missed the words that the others share" {
-  found = items([[span(0, 4)], [span(0, 3)], [span(3, 6)]])
-  expect found[0].kind == :miss and found[0].missed_by == [2]
+test "someone who marked only the edge of a span didn't miss it, whatever their label" {
+  (label, own_kind) = each((0, Kind.miss), (1, Kind.clash))
+  found = items([[span(0, 4)], [span(0, 3)], [span(3, 6, label)]])
+  expect found[0].kind == :boundary and found[0].missed_by.is_empty() and found[0].labels() == [0]
+  expect found[1].kind == own_kind and found[1].missed_by == [1]
 }
 
 test "the most popular reading is proposed first" {
@@ -67,15 +69,18 @@ test "each item is as a word-by-word look at a larger team's marks finds it" (te
     marks = item.group.marks
     var labels = List<Size>(), missed_by = List<Size>(), outsiders = List<Size>()
     for reading in readings {
-      labels_before = labels.size
+      var made = Set<Mark>()
       for word in 0..10 {
-        if marks.all(mark => mark.span.covers(word)) and reading.marks.at(word) is some(found) {
-          labels.push(found.label)
-        }
+        found = reading.marks.at(word) else continue
+        covering = marks.count(mark => mark.span.covers(word))
+        if covering > 0 { _ = made.add(Mark { person: reading.person, span: found }) }
+        if covering == marks.size { labels.push(found.label) }
       }
 
-      if labels.size == labels_before { missed_by.push(reading.person) }
-      if not marks.any(mark => mark.person == reading.person) { outsiders.push(reading.person) }
+      if made.is_empty() { missed_by.push(reading.person) }
+      if marks.any(mark => mark.person == reading.person) { continue }
+      outsiders.push(reading.person)
+      expect Set.of(item.crossing.filter(mark => mark.person == reading.person)) == made
     }
 
     expected: Kind = if labels.min() != labels.max() {

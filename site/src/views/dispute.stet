@@ -74,7 +74,7 @@ view Crossing(plan: Plan, item: Item) {
     for mark in item.crossing key (mark.person, mark.span.from) {
       "{plan.people[mark.person]} has “{plan.quote(item.id.passage, mark.span)}” as {plan.labels[mark.span.label].name}. "
     }
-    "That's paired with other words, and has its own place in the queue."
+    "That has its own place in the queue."
   </small>
 }
 

@@ -24,25 +24,25 @@ proof fn members_reach_once(group: Group, readings: [Reading]) {
   }
 }
 
-proof fn crossing_has_the_other_labels(
+proof fn rivals_have_the_other_labels(
   group: Group,
   readings: [Reading],
   outsiders: [Reading],
-  crossing: [Mark],
+  rivals: [Mark],
 ) {
   require is_drawn_from(group, readings), are_outsiders(outsiders, group, readings)
   require every mark: Mark {
-    crossing.has(mark) == (was_made(mark, outsiders) and reaches(mark.span, group))
+    rivals.has(mark) == (was_made(mark, outsiders) and reaches(mark.span, group))
   }
 
   claim has_clash(group, readings)
-    == (group.marks + crossing).any(mark => mark.span.label != group.marks[0].span.label)
+    == (group.marks + rivals).any(mark => mark.span.label != group.marks[0].span.label)
 
   prove every reading in readings {
     every span in reading.marks.spans {
       if reaches(span, group) {
         group.marks.has(Mark { person: reading.person, span })
-          or crossing.has(Mark { person: reading.person, span })
+          or rivals.has(Mark { person: reading.person, span })
       }
     }
   }

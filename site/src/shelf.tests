@@ -1,6 +1,6 @@
 import test_tabs { css, open_tab }
 import ./rules/fixtures { saved_meeting, saved_turns }
-import ./views/steps { example_lobby, marked_as, settle_as }
+import ./views/steps { example_lobby, guests_turn, marked_as, settle_as, word }
 
 with test_tabs
 
@@ -52,4 +52,16 @@ test "opening an earlier copy of a study keeps the later one" {
   expect tab.is_visible("0 of 12 disputes settled")
   tab.visit("/?study=1")
   expect tab.is_visible("1 of 12 disputes settled")
+}
+
+test "a turn that couldn't be saved isn't lost to a reload without asking" {
+  tab = guests_turn()
+  tab.set_storage_full(true)
+  for target in [word("1998"), "Label as Time", "Dismiss", "Finish passage", "End my turn"] {
+    tab.click(target)
+  }
+
+  expect tab.texts(css(".person small"))[3] == "1 of 6 finished"
+  tab.reload()
+  expect tab.browser_messages() == ["Leave site?"]
 }

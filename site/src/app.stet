@@ -19,6 +19,7 @@ view Page() {
     <a class="wordmark" href="?"><Icon name={icons.highlighter}/>"Coding Agreement Meeting"</a>
     if shelf.opened is some(entry) { <StudyMenu study={entry.study}/> }
   </header>
+  if shelf.has_save_failed or setup.has_save_failed { <UnsavedWarning/> }
   if shelf.opened is some(entry) {
     <StudyScreen key={entry.id} study={entry.study}/>
   } else if router.query("new") is not none {
@@ -32,6 +33,21 @@ view Page() {
   <dialog.ConfirmDialog/>
   <toasts.ToastList/>
   <tooltips.Tooltips/>
+}
+
+view UnsavedWarning() {
+  live leaving = router.hold_before_leaving(true, "Leave without saving?")
+
+  // The work lasts as long as the tab does, so moving between screens needs no question.
+  task allow_moves {
+    run while @leaving.is_held
+
+    @leaving.go_on()
+  }
+
+  <p class="alert danger" id="unsaved">
+    "Your latest work isn't saved in this browser, and will be lost when this tab closes. To keep a study, choose “Save as a file” in its menu. Deleting an old study may make room."
+  </p>
 }
 
 view StudyScreen(study: Study) {

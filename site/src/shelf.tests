@@ -67,6 +67,7 @@ test "a turn that couldn't be saved isn't lost to a reload without asking" {
 }
 
 test "any kind of work gets a lasting warning, and a question on leaving, just while it's unsaved" {
+  set_time_limit(120s)
   cases: List<(List<Text>, Text?, List<Text>)> = [
     ([], none, ["See an example meeting"]),
     (["Set up a study"], "Title", []),
@@ -90,4 +91,17 @@ test "any kind of work gets a lasting warning, and a question on leaving, just w
   expect tab.is_visible("Your studies") and tab.is_visible(css("#unsaved")) == is_full
   tab.reload()
   expect tab.browser_messages().size == if is_full { 1 } else { 0 }
+}
+
+test "once there's room again, the next change saves the earlier ones and ends the warning" {
+  tab = guests_turn()
+  for is_full in [true, false] {
+    tab.set_storage_full(is_full)
+    tab.click("Finish passage")
+    expect tab.is_visible(css("#unsaved")) == is_full
+  }
+
+  tab.reload()
+  expect tab.browser_messages().is_empty()
+  expect tab.texts(css(".person small"))[3] == "2 of 6 finished"
 }

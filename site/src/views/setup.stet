@@ -13,6 +13,7 @@ import ../shelf
 import ./labels { hue_of }
 
 live saved = storage.slot("draft", Draft {})
+pub live has_save_failed = @saved.has_failed
 
 pub action start_from(prepared: Draft) {
   skip if running

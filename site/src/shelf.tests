@@ -4,10 +4,13 @@ import ./views/steps { example_lobby, guests_turn, marked_as, settle_as, word }
 
 with test_tabs
 
+fn shelf_text(newer: Str, older: Str) -> Text {
+  "\{\"entries\":[\{\"id\":2,\"study\":{newer}\},\{\"id\":1,\"study\":{older}\}],\"last_id\":2\}"
+}
+
 test "the studies that a browser saved in January 2027 are still there, as they were left" {
-  both = "\{\"id\":2,\"study\":{saved_meeting}\},\{\"id\":1,\"study\":{saved_turns}\}"
   tab = open_tab("/")
-  tab.store(:unsent, "studies", "\{\"entries\":[{both}],\"last_id\":2\}")
+  tab.store(:unsent, "studies", shelf_text(saved_meeting, saved_turns))
   tab.visit("/?study=1")
   for target in ["Take Eli’s turn", "I'm Eli"] { tab.click(target) }
   expect tab.is_visible("Passage 2 of 4") and marked_as(tab, "Place") == ["서울"]
@@ -104,4 +107,13 @@ test "once there's room again, the next change saves the earlier ones and ends t
   tab.reload()
   expect tab.browser_messages().is_empty()
   expect tab.texts(css(".person small"))[3] == "2 of 6 finished"
+}
+
+test "when one saved study can't be read, the page doesn't say that there are none" {
+  damaged = saved_turns.replace(`"from":5,"to":6`, `"from":5,"to":5`)
+  tab = open_tab("/")
+  expect tab.has_text(css("main"), "None yet.")
+  tab.store(:unsent, "studies", shelf_text(saved_meeting, damaged))
+  tab.reload()
+  expect not tab.has_text(css("main"), "None yet.")
 }

@@ -117,3 +117,22 @@ test "when one saved study can't be read, the page doesn't say that there are no
   tab.reload()
   expect not tab.has_text(css("main"), "None yet.")
 }
+
+test "each screen that could replace unreadable studies warns of it, and leaves them as they are" {
+  whole = shelf_text(saved_meeting, saved_turns)
+  damaged = each(
+    whole.replace(`"last_id":2}`, ""),
+    whole.replace(`"drop"`, `"put_off"`),
+    whole.replace(`"keep":{"from":0,"to":2,`, `"keep":{"from":0,"to":6,`),
+  )
+  tab = open_tab("/")
+  tab.store(:unsent, "studies", damaged)
+  for address in ["/", "/?new", "/?study=1"] {
+    tab.visit(address)
+    expect tab.is_visible(css("#unreadable")) and tab.count(css(".alert")) == 1
+  }
+
+  expect tab.stored(:unsent, "studies") == damaged
+  tab.store(:unsent, "studies", whole)
+  expect tab.is_visible("Whose turn is it?") and tab.count(css(".alert")) == 0
+}

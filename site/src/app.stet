@@ -20,12 +20,17 @@ view Page() {
     if shelf.opened is some(entry) { <StudyMenu study={entry.study}/> }
   </header>
   if shelf.has_save_failed or setup.has_save_failed { <UnsavedWarning/> }
+  if shelf.is_unreadable {
+    <p class="alert danger" id="unreadable" role="alert">
+      "The studies in this browser can't be read. They may be damaged, or from a newer version of this page. Adding a study here will replace them."
+    </p>
+  }
   if shelf.opened is some(entry) {
     <StudyScreen key={entry.id} study={entry.study}/>
   } else if router.query("new") is not none {
     <Setup/>
   } else {
-    if router.query("study") is not none {
+    if router.query("study") is not none and not shelf.is_unreadable {
       <p class="alert warning" role="alert">"That study isn't saved in this browser."</p>
     }
     <Home/>

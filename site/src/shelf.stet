@@ -14,6 +14,7 @@ live saved = storage.slot("studies", Shelf {}, area: :unsent)
 
 pub live entries = @saved.value.entries
 pub live has_save_failed = @saved.has_failed
+pub live is_unreadable = @saved.is_unreadable
 pub live opened: Entry? = @entries.first_where(entry => router.query("study") == "{entry.id}")
 
 // Opens the study, and adds it unless the very same one is already here.

@@ -54,7 +54,9 @@ view Studies() {
         <Icon name={icons.folder_open}/>"Open a file"
       </uploads.FileButton>
     </header>
-    if shelf.entries.is_empty() {
+    if shelf.is_unreadable {
+      <p class="muted">"These can't be read."</p>
+    } else if shelf.entries.is_empty() {
       <p class="muted">
         "None yet. Studies are saved in this browser, and nothing is sent anywhere."
       </p>

@@ -65,3 +65,12 @@ test "the form is emptied only once its study has been saved" {
   tab.back()
   expect tab.value("Passages") == if is_full { "The cat sat." } else { "" }
 }
+
+test "a double click removes one label, and leaves the next with its guideline" {
+  tab = open_tab("/?new")
+  tab.type("Label 2", "Mood")
+  tab.type("Guideline 2", "How the writer feels.")
+  tab.click("Add a label")
+  tab.double_click("Remove label 1")
+  expect tab.value("Label 1") == "Mood" and tab.value("Guideline 1") == "How the writer feels."
+}

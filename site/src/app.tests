@@ -65,6 +65,31 @@ test "every screen fits a phone" {
   }
 }
 
+test "a double click that removes, finishes or settles something does just what a click does" {
+  set_time_limit(120s)
+  form: List<Text> = ["See an example meeting", "This study", "Edit a copy of the setup"]
+  turn: List<Text> = ["Take a turn in the example", "Take Chloé’s turn", "I'm Chloé"]
+  ruling: List<Text> = ["See an example meeting", "Disputes", css(".choice:first-child")]
+  route = each(
+    form + ["Remove label 1"],
+    form + ["Remove label 3"],
+    form + ["Remove label 4"],
+    form + ["Remove: Amara"],
+    turn + ["Finish passage"],
+    turn + ["Passage 1, finished", "Mark as unfinished"],
+    turn + ["Passage 1, finished", steps.word("Nair"), "Erase"],
+    ruling,
+    ruling + ["Reopen"],
+  )
+  (once, twice) = (open_tab("/"), open_tab("/", browser: "other"))
+  for at, target in route {
+    once.click(target)
+    if at < route.size - 1 { twice.click(target) } else { twice.double_click(target) }
+  }
+
+  expect twice.screen() == once.screen()
+}
+
 // Five people mark ten spans in each of fifty passages, and the last one has every other label
 // wrong.
 fn large_study() -> Study {

@@ -104,10 +104,11 @@ view Labels() {
           value={label.guideline}
           on.input={@saved.change(it => it.labels[at].guideline = copy value)}
         ></textarea>
+        // The second half of a double click would remove the label that moves up into this row.
         <button
           class="ghost icon"
           aria-label="Remove label {at + 1}"
-          on.click={_ = @saved.change(it => it.labels.remove(at))}
+          on.click={if event.click_count < 2 { _ = @saved.change(it => it.labels.remove(at)) }}
         >
           <Icon name={icons.x}/>
         </button>

@@ -1,4 +1,4 @@
-import test_tabs { BrowserTab, css }
+import test_tabs { BoundingBox, BrowserTab, css }
 import ../rules/helpers { finished, small_plan, span }
 import ../rules/study { Study }
 import ../rules/study_file
@@ -39,4 +39,41 @@ test "an English name in a Hebrew passage is read from left to right" {
   for target in ["Open the meeting", "Show the marks", "Disputes"] { tab.click(target) }
   lefts = ["New", "York", "Times"].map(word => tab.bounding_box(css(".piece", text: word)).x)
   expect lefts[0] < lefts[1] < lefts[2]
+}
+
+fn left_to_right(boxes: [BoundingBox]) -> List<Int> {
+  boxes.map(box => boxes.count(other => other.x < box.x))
+}
+
+test "in any mix of scripts, the lanes have the words in a turn's order, each above its own bar" {
+  set_time_limit(120s)
+  passage = each(
+    "He wrote שלום לכל העולם on it",
+    "قالت Bank of America إن السعر 25 ريالا",
+    "Then مصر 20 30 الجديدة and 在北京",
+    "זה (New York), היה “Tel Aviv” שוב",
+    "זה בשנים 1990-1995 של Stoke-on-Trent",
+  )
+  texts = words.split(passage).map(word => word.text)
+  tab = lobby_for(passage)
+  tab.click("Take Cy’s turn")
+  in_turn = tab.bounding_boxes(css(".word"))
+  for target in ["End my turn", "Open the meeting", "Show the marks", "Marks"] { tab.click(target) }
+  pieces = texts.map(text => css(".piece", showing: text))
+  expect left_to_right(pieces.map(piece => tab.bounding_box(piece))) == left_to_right(in_turn)
+
+  // The second width makes the lines wrap.
+  for width in [1280, 240] {
+    tab.resize(width, 800)
+    bars = tab.bounding_boxes(css(".bar"))
+    for word in pieces.map(piece => tab.bounding_box(piece)) {
+      expect bars.any(bar => {
+        (bar.x - word.x).abs() < 1.0
+          and (bar.width - word.width).abs() < 1.0
+          and 0.0 < bar.y - (word.y + word.height) < 5.0
+      })
+
+      expect 0.0 <= word.x and word.x + word.width <= F64(width)
+    }
+  }
 }

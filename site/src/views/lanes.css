@@ -7,8 +7,9 @@
   margin-block: calc(var(--lanes-height) / -2) calc(var(--lanes-height) / 2);
 }
 
-/* If a line broke between a word and its bars, they would be drawn under the wrong words. */
-.unbroken { display: inline-block; white-space: pre; }
+/* If a line broke between a word and its bars, they would be drawn under the wrong words. This has
+   to be inline, or a phrase that runs against the passage's direction would be laid out backwards. */
+.unbroken { white-space: pre; }
 .piece { position: relative; }
 .aside { color: var(--muted-foreground); }
 

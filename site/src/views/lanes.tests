@@ -1,4 +1,4 @@
-import test_tabs { BoundingBox, BrowserTab, css }
+import test_tabs { BrowserTab, css }
 import ../rules/helpers { finished, small_plan, span }
 import ../rules/study { Study }
 import ../rules/study_file
@@ -41,11 +41,7 @@ test "an English name in a Hebrew passage is read from left to right" {
   expect lefts[0] < lefts[1] < lefts[2]
 }
 
-fn left_to_right(boxes: [BoundingBox]) -> List<Int> {
-  boxes.map(box => boxes.count(other => other.x < box.x))
-}
-
-test "in any mix of scripts, the lanes have the words in a turn's order, each above its own bar" {
+test "in any mix of scripts, the lanes have the words where a turn has them, each above its own bar" {
   set_time_limit(120s)
   passage = each(
     "He wrote שלום לכל העולם on it",
@@ -60,7 +56,12 @@ test "in any mix of scripts, the lanes have the words in a turn's order, each ab
   in_turn = tab.bounding_boxes(css(".word"))
   for target in ["End my turn", "Open the meeting", "Show the marks", "Marks"] { tab.click(target) }
   pieces = texts.map(text => css(".piece", showing: text))
-  expect left_to_right(pieces.map(piece => tab.bounding_box(piece))) == left_to_right(in_turn)
+
+  // Each step is compared by itself, since the lanes lose a pixel or so of kerning at some spaces.
+  for at in 1..pieces.size {
+    step = tab.bounding_box(pieces[at]).x - tab.bounding_box(pieces[at - 1]).x
+    expect (step - (in_turn[at].x - in_turn[at - 1].x)).abs() < 2.0
+  }
 
   // The second width makes the lines wrap.
   for width in [1280, 240] {

@@ -1,5 +1,9 @@
-import test_tabs { css }
-import ./steps { guests_turn, mark_words, marked_as, word }
+import test_tabs { BrowserTab, css }
+import ../rules/helpers { finished, small_plan, span }
+import ../rules/round { Plan }
+import ../rules/study { Study }
+import ../rules/study_file
+import ./steps { guests_turn, mark_words, marked_as, opened_file, word }
 
 with test_tabs
 
@@ -39,4 +43,27 @@ test "a finger taps the first word and the last" {
   }
 
   expect marked_as(tab, "Time") == ["1998", "this week"]
+}
+
+// Two passages of several screens each, in which only Ben marked this word, and Ana hasn't begun.
+fn long_lobby(disputed: Size = 0) -> BrowserTab {
+  passage = List.filled_by(80, at => "Paragraph{at}").join(" ")
+  var long = Study(Plan { ..small_plan(), passages: [passage, passage] })
+  long.set_sheet(1, 0, finished([span(disputed, disputed + 1)]))
+  long.set_sheet(2, 0, finished([]))
+  tab = opened_file(study_file.write(long))
+  tab.resize(360, 600)
+  tab
+}
+
+// The labels' buttons cover the foot of the window.
+fn is_in_sight(tab: BrowserTab, at: Int) -> Bool {
+  box = tab.bounding_box(word("Paragraph{at}"))
+  0.0 <= box.y and box.y + box.height <= min(tab.bounding_box(css(".pens")).y, 600.0)
+}
+
+test "after a long passage is finished, the next is shown from its start" {
+  tab = long_lobby()
+  for target in ["Take Ana’s turn", "Finish passage"] { tab.click(target) }
+  expect tab.is_visible("Passage 2 of 2") and is_in_sight(tab, 0)
 }

@@ -67,3 +67,25 @@ test "after a long passage is finished, the next is shown from its start" {
   for target in ["Take Ana’s turn", "Finish passage"] { tab.click(target) }
   expect tab.is_visible("Passage 2 of 2") and is_in_sight(tab, 0)
 }
+
+test "whichever key moves the selection, the word that it reaches is in sight" {
+  set_time_limit(120s)
+  (key, step) = each(("right", 1), ("left", -1), ("shift+right", 1), ("shift+left", -1))
+  tab = long_lobby()
+  for target in ["Take Ana’s turn", word("Paragraph40")] { tab.click(target) }
+  for presses in 1..=20 {
+    tab.press(key)
+    expect is_in_sight(tab, 40 + step * presses)
+  }
+}
+
+test "wherever a dispute is in its passage, it's in sight when it's marked another way" {
+  set_time_limit(120s)
+  disputed = each(0, 40, 79)
+  tab = long_lobby(disputed)
+  for target in ["Open the meeting", "Show the marks", "Disputes", "Mark it another way"] {
+    tab.click(target)
+  }
+
+  expect is_in_sight(tab, disputed)
+}

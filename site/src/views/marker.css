@@ -2,7 +2,8 @@
 #marker { padding-block: 0.5rem; border-radius: 0.25rem; user-select: none; -webkit-user-select: none; }
 #marker:focus-visible { outline: 1px dashed var(--input); outline-offset: 6px; }
 
-.word { padding-block: 0.1em; cursor: pointer; }
+/* A word that's scrolled to leaves room for the passage's number above, and the pens below. */
+.word { padding-block: 0.1em; cursor: pointer; scroll-margin-block: 35vh; }
 
 /* The shadows fill the spaces between the words. */
 .word.selected {

@@ -43,6 +43,8 @@ pub view Marker(
   var drag_start: Size? = none
   var first_tap: Size? = none
 
+  task show_start { Window.scroll_into_view("word-{initial?.from else 0}") }
+
   task end_drags {
     loop {
       await Window.wait_for(["pointerup", "pointercancel", "blur"])
@@ -81,7 +83,9 @@ pub view Marker(
       @selected
     }
 
-    @selected = from?.moved(step, text.size, extends) else Selection { anchor: 0, end: 0 }
+    moved = from?.moved(step, text.size, extends) else Selection { anchor: 0, end: 0 }
+    @selected = moved
+    Window.scroll_into_view("word-{moved.end}")
   }
 
   // Ends the selection, and returns its words with this label.
@@ -116,6 +120,7 @@ pub view Marker(
       <MarkedText text={text} marked={marks.spans} labels={labels}>
         view word(at) {
           <span
+            id="word-{at}"
             class="word"
             class.selected={@area?.covers(at) else false}
             on.pointerdown={if event.button == 0 and not event.touch { press(at, event.shift) }}

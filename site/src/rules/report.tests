@@ -95,3 +95,25 @@ test "the agreed labels have every compared passage, each with its own spans and
   lines = agreed_lines(meeting.round, meeting.minutes else panic("the meeting is open")).lines()
   expect lines.map(line => json.decode<AgreedPassage>(line)) == expected
 }
+
+// The minutes of a meeting in which everything that people can write is this text.
+fn minutes_saying(text: Str) -> Text {
+  var meeting = Study(Plan {
+    title: text,
+    labels: [round.Label { name: text }],
+    people: [text, "Ben"],
+    passages: [text],
+  })
+
+  meeting.set_sheet(0, 0, finished([span(0, words.split(text).size)]))
+  meeting.set_sheet(1, 0, finished([]))
+  meeting.open_meeting()
+  meeting.set_note(meeting.round.items()[0].id, text)
+  meeting.set_note(none, text)
+  minutes_text(meeting.round, meeting.minutes else panic("the meeting is open"))
+}
+
+test "a tag or an underscore in a quote isn't taken for Markdown" {
+  expect minutes_saying("Ask <NAME> about __init__ now")
+    .contains(`“Ask \<NAME\> about \_\_init\_\_ now”`)
+}

@@ -105,8 +105,11 @@ fn minutes_saying(text: Str) -> Text {
     passages: [text],
   })
 
-  meeting.set_sheet(0, 0, finished([span(0, words.split(text).size)]))
-  meeting.set_sheet(1, 0, finished([]))
+  // Both mark all of it, so the scores don't depend on how many words it has.
+  for person in 0..2 {
+    meeting.set_sheet(person, 0, finished([span(0, words.split(text).size)]))
+  }
+
   meeting.open_meeting()
   meeting.set_note(meeting.round.items()[0].id, text)
   meeting.set_note(none, text)
@@ -116,4 +119,30 @@ fn minutes_saying(text: Str) -> Text {
 test "a tag or an underscore in a quote isn't taken for Markdown" {
   expect minutes_saying("Ask <NAME> about __init__ now")
     .contains(`“Ask \<NAME\> about \_\_init\_\_ now”`)
+}
+
+// What CommonMark or GitHub shows, with a square for each sign that could be markup inside a line.
+fn as_viewed(markdown: Str) -> Text {
+  var viewed = "", is_escaped = false
+  for sign in markdown.chars {
+    if is_escaped {
+      if not punctuation.contains("{sign}") { viewed.add(`\`) }
+      viewed.push_char(sign)
+    } else if sign is '`' | '*' | '_' | '~' | '[' | '<' | '&' | '|' | '$' | '#' {
+      viewed.add("□")
+    } else if sign != '\\' {
+      viewed.push_char(sign)
+    }
+
+    is_escaped = sign == '\\' and not is_escaped
+  }
+
+  viewed
+}
+
+const punctuation = "!\"#$%&'()*+,-./:;<=>?@[\\]^_`\{|\}~"
+
+test "whatever signs people write, and wherever, the minutes show just those" (signs: [u8]) {
+  text = "a{signs.map(sign => "{Char(punctuation[Int(sign) % punctuation.size])}").join("")}é"
+  expect as_viewed(minutes_saying(text)) == as_viewed(minutes_saying("WORD")).replace("WORD", text)
 }

@@ -40,7 +40,7 @@ fn ruling_text(plan: Plan, minutes: Minutes, item: Item) -> Text {
 pub fn minutes_text(round: Round, minutes: Minutes) -> Text {
   plan = round.plan
   items = round.items()
-  var text = "# {plan.title}\n\nMarked by {plan.people.join(", ")}.\n"
+  var text = "# {escaped(plan.title)}\n\nMarked by {escaped(plan.people.join(", "))}.\n"
   text += section("Agreement (Krippendorff's alpha, by word)", score_lines(round))
   text += section("Notes for the guidelines", note_lines(plan, minutes, items))
   for kind in agenda.Kind.all {
@@ -52,8 +52,22 @@ pub fn minutes_text(round: Round, minutes: Minutes) -> Text {
 }
 
 fn section(heading: Str, lines: [Text]) -> Text {
-  list = lines.map(line => "- {line.replace("\n", "\n  ")}\n").join("")
+  list = lines.map(line => "- {escaped(line).replace("\n", "\n  ")}\n").join("")
   "\n## {heading}\n\n{if lines.is_empty() { "None.\n" } else { list }}"
+}
+
+// Keeps a viewer from taking people's words for markup. A list in a note is still a list.
+fn escaped(text: Str) -> Text {
+  var markdown = ""
+  for sign in text.chars {
+    if sign is '\\' | '`' | '*' | '_' | '~' | '[' | ']' | '<' | '>' | '&' | '|' | '$' | '#' {
+      markdown.push('\\')
+    }
+
+    markdown.push_char(sign)
+  }
+
+  markdown
 }
 
 fn score_lines(round: Round) -> List<Text> {

@@ -74,3 +74,10 @@ test "a double click removes one label, and leaves the next with its guideline" 
   tab.double_click("Remove label 1")
   expect tab.value("Label 1") == "Mood" and tab.value("Guideline 1") == "How the writer feels."
 }
+
+test "a file whose lines end in a carriage return has a passage for each" {
+  tab = open_tab("/?new")
+  tab.add_file("mac.txt", "text/plain", "One\rTwo\rThree".bytes)
+  tab.drop_files(css(".drop-zone"), ["mac.txt"])
+  expect tab.is_visible("3 passages, one to a line")
+}

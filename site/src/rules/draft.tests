@@ -29,3 +29,25 @@ test "names can't differ by case alone, and a guideline needs its label" {
 
 expect next_title("Cats, round 9") == "Cats, round 10"
 expect next_title("Cats, round ones") == "Cats, round ones, round 2"
+
+table LineEnding | text: Str {
+  unix           | "\n"
+  windows        | "\r\n"
+  mac            | "\r"
+}
+
+test "each line that has a word is one passage, however the lines end" (
+  lines: [(u8?, LineEnding)],
+) {
+  var text = "", expected = List<Text>()
+  for (number, ending) in lines {
+    if number is some(shown) {
+      text.add("Line {shown}")
+      expected.push("Line {shown}")
+    }
+
+    text.add(ending.text)
+  }
+
+  expect Draft { text }.plan().passages == expected
+}

@@ -47,11 +47,14 @@ fn next_title(title: Str) -> Text {
 pub fn Draft.plan(self) -> Plan {
   labels =
     @labels.map(label => Label { name: trimmed(label.name), guideline: trimmed(label.guideline) })
+
+  // The form shows a lone carriage return as the end of a line too.
+  text = @text.replace("\r", "\n")
   Plan {
     title: if trimmed(@title).is_empty() { "Untitled study" } else { trimmed(@title) },
     people: @people.map(name => trimmed(name)).filter(name => not name.is_empty()),
     labels: labels.filter(label => label != Label {}),
-    passages: @text.lines().map(line => trimmed(line)).filter(line => words.has_any(line)),
+    passages: text.lines().map(line => trimmed(line)).filter(line => words.has_any(line)),
   }
 }
 

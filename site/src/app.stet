@@ -12,7 +12,9 @@ import ./views/setup { Setup }
 import ./views/study_menu { StudyMenu }
 import ./views/turn { Turn }
 
+// Neither of these can be undone.
 claim before shelf.delete(_) { dialog.confirm returned true }
+claim before shelf.open_meeting() { dialog.confirm returned true }
 
 view Page() {
   <header class="top-bar">
@@ -66,7 +68,7 @@ view StudyScreen(study: Study) {
       plan={study.round.plan}
       name={study.round.plan.people[person]}
       sheets={study.round.sheets_of(person)}
-      on.save={shelf.change(saved => saved.set_sheet(person, value.0, value.1))}
+      on.save={shelf.set_sheet(person, value.0, value.1)}
       on.leave={@turn = none}
     />
   } else {

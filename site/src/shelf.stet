@@ -2,6 +2,9 @@
 import json { Json }
 import router
 import storage
+import ./rules/agenda { ItemId }
+import ./rules/minutes { Ruling }
+import ./rules/round { Sheet }
 import ./rules/study { Study }
 
 pub data Entry { key id: Int, study: Study }
@@ -33,8 +36,23 @@ pub fn delete(id: Int) {
   @saved.change(shelf => shelf.entries.retain(entry => entry.id != id))
 }
 
-// Changes the newest saved version of the open study, so that another tab's work is kept.
-pub fn change<E>(make_change: pure fn(edit Study) fails E) fails E {
+pub fn set_sheet(person: Size, passage: Size, sheet: Sheet) {
+  change(study => study.set_sheet(person, passage, sheet))
+}
+
+pub fn add_person(name: Str) { change(study => study.add_person(name)) }
+
+pub fn open_meeting() { change(study => study.open_meeting()) }
+
+pub fn settle(id: ItemId, ruling: Ruling) { change(study => study.settle(id, ruling)) }
+
+pub fn reopen(id: ItemId) { change(study => study.reopen(id)) }
+
+pub fn set_note(about: ItemId?, note: Str) { change(study => study.set_note(about, note)) }
+
+// Changes the newest saved version of the open study, so that another tab's work is kept. It's
+// private, since a closure could replace the whole study, which Study's claims wouldn't see.
+fn change<E>(make_change: pure fn(edit Study) fails E) fails E {
   id = @opened?.id else return
   @saved.change(shelf => {
     for edit entry in shelf.entries {

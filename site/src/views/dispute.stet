@@ -21,7 +21,7 @@ table question_for(kind: Kind) -> Str {
 
 // Returns false, and says why, if the ruling was refused.
 fn settle(plan: Plan, id: ItemId, ruling: Ruling) -> Bool {
-  shelf.change(study => study.settle(id, ruling)) catch Overlap(refusal) {
+  shelf.settle(id, ruling) catch Overlap(refusal) {
     toasts.show(overlap_message(plan, id, refusal.agreed), kind: :warning)
     return false
   }
@@ -57,9 +57,7 @@ pub view Dispute(round: Round, minutes: Minutes, item: Item) {
     if minutes.rulings.has(item.id) {
       <span class="status success end">"Settled"</span>
       if item.kind != :unanimous {
-        <button class="small ghost" on.click={shelf.change(study => study.reopen(item.id))}>
-          "Reopen"
-        </button>
+        <button class="small ghost" on.click={shelf.reopen(item.id)}>"Reopen"</button>
       }
     }
   </div>
@@ -136,7 +134,7 @@ view Note(plan: Plan, item: Item, note: Str) {
       <textarea
         placeholder="A rule that would settle this next time"
         value={note}
-        on.input={shelf.change(study => study.set_note(item.id, value))}
+        on.input={shelf.set_note(item.id, value)}
       ></textarea>
     </label>
   </div>

@@ -65,8 +65,7 @@ view JoinForm(people: [Text]) {
   live is_taken = people.any(other => unicode.name_key(other) == @key)
 
   fn join() {
-    newcomer = Text(unicode.trim(@name))
-    shelf.change(study => study.add_person(newcomer))
+    shelf.add_person(unicode.trim(@name))
     @name = ""
   }
 
@@ -92,7 +91,7 @@ view MeetingDoor(round: Round) {
     warning = "Everyone's marks will be shown, and nobody can mark any more."
     detail = ([warning] + report.left_out(round)).join(" ")
     if await dialog.confirm("Open the meeting?", detail, accept: "Show the marks") {
-      shelf.change(study => study.open_meeting())
+      shelf.open_meeting()
     }
   }
 

@@ -101,10 +101,7 @@ view Notes(plan: Plan, minutes: Minutes, items: [Item]) {
     }
     <label class="ruled">
       "Anything else?"
-      <textarea
-        value={minutes.general_note}
-        on.input={shelf.change(study => study.set_note(none, value))}
-      ></textarea>
+      <textarea value={minutes.general_note} on.input={shelf.set_note(none, value)}></textarea>
     </label>
   </section>
 }

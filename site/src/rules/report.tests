@@ -96,6 +96,24 @@ test "the agreed labels have every compared passage, each with its own spans and
   expect lines.map(line => json.decode<AgreedPassage>(line)) == expected
 }
 
+test "in any text, each agreed span's offsets cut out just its words" (pieces: [Text], skip: Bool) {
+  passage = "{pieces.join(" (é) ")} end"
+  split = words.split(passage)
+  var marked = List<Span>()
+  for from in (if skip { 1 } else { 0 })..split.size - 1 by 2 { marked.push(span(from, from + 2)) }
+  var meeting = Study(Plan { ..small_plan(), passages: [passage] })
+  for person in 0..2 { meeting.set_sheet(person, 0, finished(marked)) }
+  meeting.open_meeting()
+  line = agreed_lines(meeting.round, meeting.minutes else panic("the meeting is open"))
+  found = json.decode<AgreedPassage>(line)
+  expect found.text == passage and found.spans.size == marked.size
+  for at, agreed in found.spans {
+    expect passage.chars.list()[agreed.start..agreed.end] == agreed.text.chars.list()
+    (first, last) = (split[marked[at].from], split[marked[at].to - 1])
+    expect agreed.text == "{first.text}{first.after}{last.before}{last.text}"
+  }
+}
+
 // The minutes of a meeting in which everything that people can write is this text.
 fn minutes_saying(text: Str) -> Text {
   var meeting = Study(Plan {

@@ -6,6 +6,17 @@ import ./spans { Span }
 expect read(write(example.meeting())) == example.meeting()
 expect read(write(example.marked_study())) == example.marked_study()
 
+test "any study that the form starts can be saved as a file and opened" (typed: draft.Draft) {
+  plan = draft.Draft {
+    ..typed,
+    people: typed.people + ["Ana", "Ben"],
+    labels: typed.labels + [round.Label { name: "Red" }],
+    text: "{typed.text}\nThe end",
+  }.plan()
+
+  if draft.problems(plan).is_empty() { expect read(write(Study(plan))) == Study(plan) }
+}
+
 test "a file whose parts don't fit is refused" {
   text = write(example.meeting())
   damage: List<(Text, Text)> = [

@@ -38,6 +38,9 @@ pub view Scores(round: Round, items: [Item], on.discuss: agenda.Kind) {
       </button>
     }
   </div>
+  <small class="muted">
+    "Scores go word by word, so one span and two spans over the same words score alike, and the difference is still queued as a dispute."
+  </small>
   <section class="paper stack" id="by-label">
     <h2>"For each label"</h2>
     <LabelTable labels={round.plan.labels} tally={@tally} items={items}/>

@@ -1,6 +1,6 @@
 import test_tabs { css }
 import ../rules/fixtures { saved_meeting }
-import ./steps { example_meeting, opened_file }
+import ./steps { example_meeting, new_study, opened_file, take_turn }
 
 with test_tabs
 
@@ -46,4 +46,15 @@ test "each gauge is as long as its score" {
   for at, score in ["0.93", "0.60", "0.75", "0.82"] {
     expect (fills[at].width / tracks[at].width).to_fixed(2) == score
   }
+}
+
+test "one span and two over the same words score alike and are queued, and the tab says so" {
+  tab = new_study("Kim Lee went home", "Person")
+  take_turn(tab, "Ann", "Person", [("Kim", "Lee")])
+  take_turn(tab, "Bo", "Person", [("Kim", "Kim"), ("Lee", "Lee")])
+  for target in ["Open the meeting", "Show the marks"] { tab.click(target) }
+  expect tab.texts(css(".figure")) == ["1.00", "2", "0", "0"]
+  expect tab.is_visible(
+    "Scores go word by word, so one span and two spans over the same words score alike, and the difference is still queued as a dispute."
+  )
 }

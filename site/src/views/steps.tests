@@ -33,6 +33,23 @@ pub fn mark_words(tab: BrowserTab, first: Str, last: Str, label: Str) {
   tab.click("Label as {label}")
 }
 
+// Ann and Bo's study, as the form starts it.
+pub fn new_study(passage: Str, label: Str) -> BrowserTab {
+  tab = open_tab("/?new")
+  tab.type("People", "Ann, Bo")
+  tab.type("Label 1", label)
+  tab.type("Passages", passage)
+  tab.click("Start taking turns")
+  tab
+}
+
+// Each span is given by its first and last words.
+pub fn take_turn(tab: BrowserTab, name: Str, label: Str, marked: [(Str, Str)]) {
+  tab.click("Take {name}’s turn")
+  for (first, last) in marked { mark_words(tab, first, last, label) }
+  for target in ["Finish passage", "End my turn"] { tab.click(target) }
+}
+
 pub fn marked_as(tab: BrowserTab, label: Str) -> List<Text> {
   tab.texts(css("mark[data-label={label}]"))
 }

@@ -1,6 +1,6 @@
-import test_tabs { css, open_tab }
-import ./rules/fixtures { saved_meeting, saved_turns }
-import ./views/steps { example_lobby, guests_turn, marked_as, settle_as, word }
+import test_tabs { BrowserTab, css, open_tab }
+import ./rules/fixtures { saved_apostrophes, saved_meeting, saved_turns }
+import ./views/steps { example_lobby, guests_turn, marked_as, open_file, settle_as, word }
 
 with test_tabs
 
@@ -26,6 +26,39 @@ test "the studies that a browser saved in January 2027 are still there, as they 
   expect tab.texts(css(".note > *"))[..3]
     == ["Person", "No titles.", "“O'Shea” is marked Person in passage 1."]
   expect tab.value("Anything else?") == "Meet again in March."
+}
+
+fn expect_whole_apostrophes(tab: BrowserTab) {
+  expect tab.texts(css(".figure")) == ["0.57", "0", "0", "1"]
+  for target in ["Disputes", "Mark it another way"] { tab.click(target) }
+  expect tab.texts(css(".word")) == ["Il", "quitte", "l'Italie", "pour", "l’Élysée"]
+  tab.click("Cancel")
+  expect tab.texts(css(".piece:not(.aside), .choice:first-child .quote, .entry"))
+    == ["l’Élysée", "“l’Élysée”", "l’Élysée"]
+  for target in ["Outcome", "Labels as JSON"] { tab.click(target) }
+  expect marked_as(tab, "Place") == ["l'Italie"]
+  agreed = tab.downloads().last() else panic("the labels were downloaded")
+  expect agreed.text().contains(`[{"start":10,"end":18,"text":"l'Italie","label":"Place"}]`)
+}
+
+test "a study that was saved with l'Italie as one word keeps it, however it's changed and moved" {
+  tab = open_tab("/")
+  tab.store(:unsent, "studies", shelf_text(saved_apostrophes, saved_turns))
+  tab.visit("/?study=2")
+  expect_whole_apostrophes(tab)
+  tab.type("Anything else?", "Leave out the article.")
+  tab.reload()
+  expect_whole_apostrophes(tab)
+  for target in ["This study", "Save as a file"] { tab.click(target) }
+
+  other = open_tab("/", browser: "laptop")
+  for file in [Text(saved_apostrophes), tab.downloads()[2].text()] {
+    other.visit("/")
+    open_file(other, file)
+    expect_whole_apostrophes(other)
+  }
+
+  expect other.value("Anything else?") == "Leave out the article."
 }
 
 test "changing or deleting one study leaves the others alone" {

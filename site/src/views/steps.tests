@@ -13,10 +13,14 @@ pub fn example_meeting() -> BrowserTab {
   tab
 }
 
-pub fn opened_file(text: Str) -> BrowserTab {
-  tab = open_tab("/")
+pub fn open_file(tab: BrowserTab, text: Str) {
   tab.add_file("study.json", "application/json", text.bytes)
   tab.drop_files(css(".drop-zone"), ["study.json"])
+}
+
+pub fn opened_file(text: Str) -> BrowserTab {
+  tab = open_tab("/")
+  open_file(tab, text)
   tab
 }
 

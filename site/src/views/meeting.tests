@@ -3,7 +3,7 @@ import ../rules/fixtures { saved_meeting }
 import ../rules/helpers { finished, small_plan, span }
 import ../rules/study { Study }
 import ../rules/study_file
-import ./steps { guests_turn, mark_words, opened_file }
+import ./steps { guests_turn, mark_words, new_study, opened_file, take_turn }
 
 with test_tabs
 
@@ -43,4 +43,21 @@ test "a passage is compared whichever two people finished it" {
   tab.click("Outcome")
   expect tab.texts(css("mark")) == ["k l"] and tab.count(css("article"), showing: "Left out") == 1
   expect tab.texts(css("article:last-child small")) == ["Passage 2"]
+}
+
+test "in a new study, a name after an apostrophe is marked, scored and agreed alone" {
+  tab = new_study("Il quitte l'Italie pour l’Élysée", "Place")
+  take_turn(tab, "Ann", "Place", [("Italie", "Italie"), ("Élysée", "Élysée")])
+  take_turn(tab, "Bo", "Place", [("Italie", "Italie")])
+  for target in ["Open the meeting", "Show the marks"] { tab.click(target) }
+  tab.reload()
+  expect tab.texts(css(".figure")) == ["0.61", "0", "0", "1"]
+  tab.click("Disputes")
+  expect tab.texts(css(".piece:not(.aside), .choice:first-child .quote, .entry"))
+    == ["Élysée", "“Élysée”", "Élysée"]
+  for target in ["Outcome", "Labels as JSON"] { tab.click(target) }
+  expect tab.texts(css("mark")) == ["Italie"]
+  expect tab.downloads()[0]
+    .text()
+    .contains(`[{"start":12,"end":18,"text":"Italie","label":"Place"}]`)
 }

@@ -17,3 +17,54 @@ test "splitting loses nothing" (start: Text, end: Text) {
   passage = "{start} word {end}"
   expect join(split(passage)) == passage
 }
+
+expect texts("ANA'S L'Italie l'eau qu'Anne dell’Italia O'SHEA'S").join("|")
+  == "ANA|S|L|Italie|l|eau|qu|Anne|dell|Italia|O'SHEA|S"
+
+expect texts("O'Shea O'SHEA don't DON'T I'll aujourd'hui").join("|")
+  == "O'Shea|O'SHEA|don't|DON'T|I'll|aujourd'hui"
+
+// Those that an apostrophe ends, and then some that only look like them or like a possessive.
+const stems: List<Text> = [
+  "l", "d", "qu", "un", "all", "dall", "dell", "nell", "sull",
+  "s", "shea", "o", "ll", "jusqu", "aujourd", "shall", "una", "élysée",
+]
+
+type Casing = small | capitals | first_capital
+
+table Joint | text: Str {
+  straight  | "'"
+  curly     | "’"
+  space     | " "
+  hyphen    | "-"
+}
+
+fn cased(stem: Str, casing: Casing) -> Text {
+  first = unicode.first_graphemes(stem, 1)
+  match casing {
+    :small => stem
+    :capitals => unicode.upper(stem)
+    :first_capital => unicode.upper(first) + stem[first.size..]
+  }
+}
+
+test "an apostrophe parts words just before a lone s, or after a listed word" (
+  pieces: [(Joint, u8, Casing)],
+) {
+  var passage = "Go", expected: List<Text> = ["Go"]
+  for (joint, number, casing) in pieces {
+    piece = cased(stems[Int(number) % stems.size], casing)
+    passage.add("{joint.text}{piece}")
+    last = expected.size - 1
+    if joint is :space | :hyphen
+        or piece is "s" | "S"
+        or stems[..9].has(unicode.lower(expected[last])) {
+      expected.push(piece)
+    } else {
+      expected[last].add("{joint.text}{piece}")
+    }
+  }
+
+  expect texts(passage) == expected
+  expect join(split(passage)) == passage
+}

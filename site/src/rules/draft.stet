@@ -55,6 +55,7 @@ pub fn Draft.plan(self) -> Plan {
     people: @people.map(name => trimmed(name)).filter(name => not name.is_empty()),
     labels: labels.filter(label => label != Label {}),
     passages: text.lines().map(line => trimmed(line)).filter(line => words.has_any(line)),
+    splitting: words.for_new_studies,
   }
 }
 

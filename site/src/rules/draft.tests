@@ -10,6 +10,7 @@ test "blank rows and wordless lines are dropped" {
     people: ["Ana", "Ben"],
     labels: [Label { name: "Red" }],
     passages: ["One.", "Two"],
+    splitting: :elisions,
   }
 
   expect problems(plan).is_empty()

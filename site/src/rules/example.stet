@@ -85,6 +85,7 @@ pub fn marked_study() -> Study {
     labels: Entity.all.map(entity => Label { name: entity.title, guideline: entity.guideline }),
     people,
     passages: stories.map(story => story.text),
+    splitting: words.for_new_studies,
   })
 
   for person, name in people {
@@ -118,6 +119,6 @@ fn Story.sheet_of(self, initial: Str) -> Sheet {
 }
 
 fn Story.locate(self, phrase: Str, entity: Entity) -> Span {
-  from = words.split(@text.cut_text(phrase).0).size
-  Span { from, to: from + words.split(phrase).size, label: Int(entity) }
+  from = words.split(@text.cut_text(phrase).0, words.for_new_studies).size
+  Span { from, to: from + words.split(phrase, words.for_new_studies).size, label: Int(entity) }
 }

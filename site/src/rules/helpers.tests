@@ -41,6 +41,7 @@ pub fn small_plan() -> Plan {
     labels: ["Red", "Green", "Blue"].map(name => Label { name }),
     people: ["Ana", "Ben", "Cy"],
     passages: ["a b c d e f g h i j", "k l m n o p q r s t"],
+    splitting: :elisions,
   }
 }
 

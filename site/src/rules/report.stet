@@ -104,7 +104,7 @@ pub fn agreed_lines(round: Round, minutes: Minutes) -> Text {
   var lines = ""
   for passage in round.compared(round.everyone()) {
     text = round.plan.passages[passage]
-    split = words.split(text)
+    split = round.plan.words_in(passage)
     agreed = minutes.agreed(passage).map(span => agreed_span(round.plan, split, span))
     unsettled = minutes.open_count(items.filter(item => item.id.passage == passage))
     lines += "{json.encode(AgreedPassage { passage: passage + 1, text, spans: agreed, unsettled })}\n"

@@ -96,12 +96,16 @@ test "the agreed labels have every compared passage, each with its own spans and
   expect lines.map(line => json.decode<AgreedPassage>(line)) == expected
 }
 
-test "in any text, each agreed span's offsets cut out just its words" (pieces: [Text], skip: Bool) {
-  passage = "{pieces.join(" (é) ")} end"
-  split = words.split(passage)
+test "in any text, each agreed span's offsets cut out just its words" (
+  pieces: [Text],
+  skip: Bool,
+  splitting: words.Splitting,
+) {
+  passage = "{pieces.join(" (é) l’eau ")} end"
+  split = words.split(passage, splitting)
   var marked = List<Span>()
   for from in (if skip { 1 } else { 0 })..split.size - 1 by 2 { marked.push(span(from, from + 2)) }
-  var meeting = Study(Plan { ..small_plan(), passages: [passage] })
+  var meeting = Study(Plan { ..small_plan(), passages: [passage], splitting })
   for person in 0..2 { meeting.set_sheet(person, 0, finished(marked)) }
   meeting.open_meeting()
   line = agreed_lines(meeting.round, meeting.minutes else panic("the meeting is open"))
@@ -125,7 +129,7 @@ fn minutes_saying(text: Str) -> Text {
 
   // Both mark all of it, so the scores don't depend on how many words it has.
   for person in 0..2 {
-    meeting.set_sheet(person, 0, finished([span(0, words.split(text).size)]))
+    meeting.set_sheet(person, 0, finished([span(0, meeting.round.plan.words_in(0).size)]))
   }
 
   meeting.open_meeting()

@@ -4,21 +4,33 @@ import ./agenda { Item }
 import ./agreement { Tally }
 import ./pairing { Mark }
 import ./spans { Marks, Reading, Span }
-import ./words
+import ./words { Splitting, Word }
 
 part proofs/round
 
 pub data Label { name: Text = "", guideline: Text = "" }
 
 // Labels, people and passages are known by their positions here, so none is ever removed or moved.
-pub data Plan { title: Text, labels: List<Label>, people: List<Text>, passages: List<Text> }
+pub data Plan {
+  title: Text,
+  labels: List<Label>,
+  people: List<Text>,
+  passages: List<Text>,
+  // The default is for studies that were saved without one.
+  splitting: Splitting = :small_s,
+}
+
+pub fn Plan.words_in(self, passage: Size) -> List<Word> {
+  words.split(@passages[passage], @splitting)
+}
 
 pub fn Plan.quote(self, passage: Size, span: Span) -> Text {
-  words.quote(words.split(@passages[passage])[span.from..span.to])
+  words.quote(@words_in(passage)[span.from..span.to])
 }
 
 pub fn Plan.fits(self, passage: Size, marked: [Span]) -> Bool {
-  word_count = words.split(@passages.get(passage) else return false).size
+  if passage >= @passages.size { return false }
+  word_count = @words_in(passage).size
   marked.all(span => span.to <= word_count and span.label < @labels.size)
 }
 
@@ -109,7 +121,8 @@ pub fn Round.compared(self, people: [Size]) -> List<Size> {
 pub spec fn Round.uses_in(self, passage: Int, people: [Size], category: Int) -> Int {
   opaque
   text = @plan.passages.get(passage) else return 0
-  agreement.uses_in(words.split(text).size, @readings(passage, people), category, @plan.labels.size)
+  word_count = words.split(text, @plan.splitting).size
+  agreement.uses_in(word_count, @readings(passage, people), category, @plan.labels.size)
 }
 
 pub fn Round.tally(self, people: [Size]) -> Tally {
@@ -123,7 +136,7 @@ pub fn Round.tally(self, people: [Size]) -> Tally {
   // A passage's readers are all compared at once, and nothing else goes in.
   claim before Tally.add_passage(_, word_count, given) {
     any passage in 0..@plan.passages.size {
-      word_count == words.split(@plan.passages[passage]).size
+      word_count == words.split(@plan.passages[passage], @plan.splitting).size
         and given == @readings(passage, people)
     }
   }
@@ -135,7 +148,7 @@ pub fn Round.tally(self, people: [Size]) -> Tally {
       tally.uses(category) == range_list(0, passage).sum(done => @uses_in(done, people, category))
     }
 
-    tally.add_passage(words.split(text).size, @readings(passage, people))
+    tally.add_passage(words.split(text, @plan.splitting).size, @readings(passage, people))
   }
 
   tally

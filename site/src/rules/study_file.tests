@@ -54,8 +54,8 @@ fn spans_text(plan: Plan, passage: Size, marked: [Span]) -> Text {
 }
 
 test "a study saved in January 2027 has its words in the same places" {
-  passages = opened(saved_turns).round.plan.passages[..2]
-  expect passages.map(passage => words.split(passage).map(word => word.text).join("|")) == [
+  plan = opened(saved_turns).round.plan
+  expect [0, 1].map(passage => plan.words_in(passage).map(word => word.text).join("|")) == [
     "Dr|O'Shea|didn’t|pay|Ana|s|£|1,200.50|at|9:30|up|5|%|½|+|3|for|the|d'souza|2|B52|s|in|Stoke|on|Trent",
     "Chloe\u{301}|👩‍🔬|在|北|京|ひ|ら|カ|タ|ไ|ท|ย|ລ|າ|ວ|ខ្មែ|រ|မြ|န်|မ|ာ|서울|مصر|and|then|Oslo",
   ]

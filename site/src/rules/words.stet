@@ -5,6 +5,16 @@ import unicode
 // span, so nobody has to argue over a comma.
 pub data Word { before: Text = "", text: Text, after: Text = "" }
 
+// Which apostrophes part two words. Marks are saved as positions of words, so a study keeps the
+// rule that it was started with, and a new rule needs a new case.
+pub type Splitting =
+  | small_s   // Only the one in "Ana's".
+  | elisions  // Also those in "ANA'S" and "l'Italie".
+
+pub const for_new_studies = Splitting.elisions
+
+const elided: List<Text> = ["l", "d", "qu", "un", "all", "dall", "dell", "nell", "sull"]
+
 // A `symbol` is a word by itself. So is each character of a script that's written without spaces.
 type Role = letter | digit | symbol | gap
 
@@ -24,27 +34,43 @@ fn role_of(character: Str) -> Role {
   }
 }
 
-// Whether this punctuation is inside a word, as in "don't" or "3.5". A possessive's isn't, so that
-// a name can be marked without it.
-fn is_inside_word(characters: [Str], roles: [Role], at: Int) -> Bool {
+// Whether this punctuation is inside a word, as in "don't" or "3.5". A possessive's or an elision's
+// isn't, so that a name can be marked without it.
+fn is_inside_word(
+  characters: [Str],
+  roles: [Role],
+  at: Int,
+  so_far: Str,
+  splitting: Splitting,
+) -> Bool {
   around = (roles.get(at - 1) else :gap, roles.get(at + 1) else :gap)
   match (characters[at], around) {
     ("." | "," | ":", (:digit, :digit)) => true
-    ("'" | "’", (:letter, :letter)) => characters[at + 1] != "s" or roles.get(at + 2) == :letter
+    ("'" | "’", (:letter, :letter)) => {
+      lone_letter = if roles.get(at + 2) == :letter { "" } else { characters[at + 1] }
+      match splitting {
+        :small_s => lone_letter != "s"
+        :elisions => lone_letter is not "s" | "S" and not is_elided(so_far)
+      }
+    }
     else => false
   }
 }
+
+fn is_elided(word: Str) -> Bool { elided.any(each => word.equals_no_case_ascii(each)) }
 
 pub fn has_any(passage: Str) -> Bool {
   unicode.graphemes(passage).any(character => role_of(character) != :gap)
 }
 
-pub fn split(passage: Str) -> List<Word> {
+pub fn split(passage: Str, splitting: Splitting) -> List<Word> {
   characters = unicode.graphemes(passage).list()
   roles = characters.map(character => role_of(character))
   var words = List<Word>(), gap = "", is_in_word = false
   for at, character in characters {
-    role = if is_inside_word(characters, roles, at) { Role.letter } else { roles[at] }
+    is_inside =
+      is_in_word and is_inside_word(characters, roles, at, words[words.size - 1].text, splitting)
+    role = if is_inside { Role.letter } else { roles[at] }
     match role {
       :gap => gap.add(character)
       :letter | :digit if is_in_word => words[words.size - 1].text.add(character)

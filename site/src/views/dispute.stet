@@ -6,7 +6,6 @@ import ../rules/agenda { Item, ItemId, Kind }
 import ../rules/minutes { Minutes, Overlap, Ruling }
 import ../rules/round { Plan, Round }
 import ../rules/spans { Marks, Span }
-import ../rules/words
 import ../shelf
 import ./labels { LabelChip }
 import ./lanes { Lanes }
@@ -154,7 +153,7 @@ view AnotherWay(plan: Plan, minutes: Minutes, item: Item, on.close) {
   <dialog.Dialog class="roomy" aria-label="Mark it another way" on.close={on.close()}>
     <h2>"How should “{@disputed}” be marked?"</h2>
     <Marker
-      text={words.split(plan.passages[item.id.passage])}
+      text={plan.words_in(item.id.passage)}
       marks={Marks.of(minutes.agreed(item.id.passage))}
       initial={item.extent()}
       has_eraser={false}

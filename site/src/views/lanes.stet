@@ -9,7 +9,7 @@ const words_of_context = 25
 
 // With a `focus`, everything else is faded, and a long passage is cut down to the words around it.
 pub view Lanes(plan: Plan, passage: Size, readings: [Reading], focus: Span? = none) {
-  live text = words.split(plan.passages[passage])
+  live text = plan.words_in(passage)
   live area = focus else Span { from: 0, to: @text.size, label: 0 }
   live from = max(@area.from - words_of_context, 0)
   live to = min(@area.to + words_of_context, @text.size)

@@ -29,7 +29,7 @@ test "a dispute's bars are in their readers' lanes and their labels' colours" {
 // Ana has marked the whole passage as one span, and Ben has marked nothing.
 fn lobby_for(passage: Str) -> BrowserTab {
   var marked = Study(Plan { ..small_plan(), passages: [passage] })
-  marked.set_sheet(0, 0, finished([span(0, words.split(passage).size)]))
+  marked.set_sheet(0, 0, finished([span(0, marked.round.plan.words_in(0).size)]))
   marked.set_sheet(1, 0, finished([]))
   opened_file(study_file.write(marked))
 }
@@ -50,7 +50,7 @@ test "in any mix of scripts, the lanes have the words where a turn has them, eac
     "זה (New York), היה “Tel Aviv” שוב",
     "זה בשנים 1990-1995 של Stoke-on-Trent",
   )
-  texts = words.split(passage).map(word => word.text)
+  texts = words.split(passage, words.for_new_studies).map(word => word.text)
   tab = lobby_for(passage)
   tab.click("Take Cy’s turn")
   in_turn = tab.bounding_boxes(css(".word"))

@@ -6,7 +6,6 @@ import ../rules/draft { Draft }
 import ../rules/minutes { Minutes }
 import ../rules/report
 import ../rules/round { Plan, Round }
-import ../rules/words
 import ../shelf
 import ./labels { LabelChip }
 import ./marked_text { MarkedText }
@@ -55,7 +54,6 @@ view AgreedLabels(round: Round, minutes: Minutes, items: [Item], on.discuss: Lis
   <section class="paper stack">
     <h2>"The agreed labels"</h2>
     for passage in 0..round.plan.passages.size {
-      text = round.plan.passages[passage]
       open = items.filter(item => item.id.passage == passage and not minutes.rulings.has(item.id))
       <article class="ruled">
         <small class="row spread muted">
@@ -73,7 +71,7 @@ view AgreedLabels(round: Round, minutes: Minutes, items: [Item], on.discuss: Lis
           }
         </small>
         <MarkedText
-          text={words.split(text)}
+          text={round.plan.words_in(passage)}
           marked={minutes.agreed(passage)}
           labels={round.plan.labels}
         />

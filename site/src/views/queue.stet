@@ -61,7 +61,7 @@ fn branches(texts: [List<words.Word>], minutes: Minutes, items: [Item]) -> List<
 }
 
 view ByKind(plan: Plan, minutes: Minutes, items: [Item], current: ItemId?, on.pick: ItemId) {
-  live texts = plan.passages.map(passage => words.split(passage))
+  live texts = plan.passages.map(passage => words.split(passage, plan.splitting))
   live selected = items.find_where(item => item.id == current).map(at => "{at}")
 
   <tree_view.Tree

@@ -1,5 +1,6 @@
 import test_tabs { css, open_tab }
-import ./steps { example_disputes, settle_as }
+import ../rules/fixtures { saved_apostrophes }
+import ./steps { example_disputes, mark_words, marked_as, opened_file, settle_as }
 
 with test_tabs
 
@@ -16,4 +17,15 @@ test "a saved file opens in another browser, and a damaged one is refused" {
   expect other.is_visible("That isn't a study that this page saved.")
   other.drop_files(css(".drop-zone"), ["whole.json"])
   expect other.is_visible("1 of 12 disputes settled")
+}
+
+test "a copy of an old study's setup, or its next round, splits words as a new study does" {
+  tab = opened_file(saved_apostrophes)
+  route = each(["This study", "Edit a copy of the setup"], ["Outcome", "Plan the next round"])
+  for target in route { tab.click(target) }
+  tab.type("Passages", "L'Oréal quitte l'Italie")
+  for target in ["Start taking turns", "Take Ann’s turn"] { tab.click(target) }
+  mark_words(tab, "L", "Oréal", "Place")
+  mark_words(tab, "Italie", "Italie", "Place")
+  expect marked_as(tab, "Place") == ["L'Oréal", "Italie"]
 }

@@ -4,7 +4,6 @@ import extra/undo
 import widgets/shortcuts { Command }
 import ../rules/round { Plan, Sheet }
 import ../rules/spans { Marks, Span }
-import ../rules/words
 import ./labels { LabelChip }
 import ./marker { Marker }
 
@@ -18,7 +17,7 @@ const commands: List<Command<TurnKey>> = [
 pub view Turn(plan: Plan, name: Str, sheets: [Sheet], on.save: (Size, Sheet), on.leave) {
   var passage: Size = sheets.find_where(sheet => not sheet.is_finished) else 0
   live sheet = sheets[@passage]
-  live text = words.split(plan.passages[@passage])
+  live text = plan.words_in(@passage)
   live is_done = sheets.all(sheet => sheet.is_finished)
 
   fn save(take changed: Sheet) { on.save((@passage, changed)) }

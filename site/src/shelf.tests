@@ -1,5 +1,9 @@
 import test_tabs { BrowserTab, css, open_tab }
 import ./rules/fixtures { saved_apostrophes, saved_meeting, saved_turns }
+import ./rules/helpers { finished, small_plan, span }
+import ./rules/round { Plan }
+import ./rules/study { Study }
+import ./rules/study_file
 import ./views/steps { example_lobby, guests_turn, marked_as, open_file, settle_as, word }
 
 with test_tabs
@@ -168,4 +172,70 @@ test "each screen that could replace unreadable studies warns of it, and leaves 
   expect tab.stored(:unsent, "studies") == damaged
   tab.store(:unsent, "studies", whole)
   expect tab.is_visible("Whose turn is it?") and tab.count(css(".alert")) == 0
+}
+
+// Ana and Ben have each marked one of its four words.
+fn study_called(title: Str) -> Text {
+  plan = small_plan()
+  var small = Study(Plan { ..plan, title, labels: plan.labels[..2], passages: ["a b c d"] })
+  small.set_sheet(0, 0, finished([span(2, 3, 1)]))
+  small.set_sheet(1, 0, finished([span(0, 1)]))
+  study_file.write(small)
+}
+
+const anas_mark = `"from":2,"to":3,"label":1`
+
+fn good_and(bad: Str) -> BrowserTab {
+  tab = open_tab("/")
+  tab.store(:unsent, "studies", shelf_text(study_called("Good"), bad))
+  tab.reload()
+  tab
+}
+
+test "a damaged study outlasts work on the others, and can be mended as a file" {
+  empty_mark = `"from":2,"to":2,"label":1`
+  bad = study_called("Bad").replace(anas_mark, empty_mark)
+  tab = good_and(bad)
+  for target in [
+    "Good",
+    "Take Cy’s turn",
+    "Finish passage",
+    "Coding Agreement Meeting",
+    "See an example meeting",
+    "Coding Agreement Meeting",
+  ] {
+    tab.click(target)
+  }
+
+  tab.reload()
+  expect tab.texts(css(".list li > div > *")) == [
+    "Names in the Portmarrow Gazette", "Meeting opened · Amara, Ben, Chloé",
+    "Good", "Taking turns · Ana, Ben, Cy",
+    "Bad", "Damaged, so it can't be opened",
+  ]
+  tab.click("Good")
+  expect tab.texts(css(".person small"))[2] == "1 of 1 finished"
+
+  for target in ["Coding Agreement Meeting", "Save Bad as a file"] { tab.click(target) }
+  file = tab.downloads()[0]
+  expect file.name == "Bad.json" and file.text() == bad
+  open_file(tab, file.text().replace(empty_mark, anas_mark))
+  for target in ["Take Ben’s turn", "I'm Ben"] { tab.click(target) }
+  expect marked_as(tab, "Red") == ["a"]
+}
+
+test "a study whose mark doesn't fit says so at its address, and is deleted alone after a yes" {
+  mark = each(`"from":2,"to":9,"label":1`, `"from":2,"to":3,"label":7`)
+  tab = good_and(study_called("Bad").replace(anas_mark, mark))
+  tab.visit("/?study=1")
+  expect tab.texts(css(".alert")) == [
+    "That study is damaged, so it can't be opened. A mark doesn't fit its people, passages or labels. To mend it, save it as a file from the list below, correct the file and open that.",
+  ]
+  for target in ["Delete Bad", "Cancel"] { tab.click(target) }
+  tab.visit("/")
+  expect tab.texts(css(".list small"))
+    == ["Taking turns · Ana, Ben, Cy", "Damaged, so it can't be opened"]
+  for target in ["Delete Bad", "Delete"] { tab.click(target) }
+  tab.reload()
+  expect tab.texts(css(".list li > div > *")) == ["Good", "Taking turns · Ana, Ben, Cy"]
 }

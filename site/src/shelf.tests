@@ -239,3 +239,80 @@ test "a study whose mark doesn't fit says so at its address, and is deleted alon
   tab.reload()
   expect tab.texts(css(".list li > div > *")) == ["Good", "Taking turns · Ana, Ben, Cy"]
 }
+
+// Changes Good, and then adds a study and deletes it.
+fn work_beside(tab: BrowserTab) {
+  tab.click("Good")
+  tab.type("Another person's name", "Dee")
+  for target in [
+    "Join",
+    "Coding Agreement Meeting",
+    "Take a turn in the example",
+    "Coding Agreement Meeting",
+    "Delete Names in the Portmarrow Gazette",
+    "Delete",
+  ] {
+    tab.click(target)
+  }
+
+  tab.reload()
+  expect tab.count(css(".list li")) == 2
+  expect tab.has_text(css(".list li", showing: "Good"), "Ana, Ben, Cy, Dee")
+}
+
+// Writes something else in place of one of a study's numbers or names, and leaves it valid JSON.
+fn altered(saved: Str, place: Size, choice: Size) -> Text {
+  pieces = saved.split_text(`":`).list()
+  at = 1 + place % (pieces.size - 1)
+  (before, after) = (pieces[..at].join(`":`), pieces[at..].join(`":`))
+  digits = after.bytes.find_where(byte => not byte.is_digit()) else panic("a brace follows")
+  if digits == 0 { return "{before}_\":{after}" }
+  values = ["0", "2", "7", "99", "-1", "1.5", "9223372036854775807", "null", `"é"`, `0,"to":1`]
+  "{before}\":{values[choice % values.size]}{after[digits..]}"
+}
+
+test "however a stored study is altered, it's damaged just if its file would be, and is kept" (
+  place: u16,
+  choice: u8,
+) {
+  set_time_limit(120s)
+  stored = altered(saved_meeting.trim(), place, choice)
+  tab = good_and(stored)
+  work_beside(tab)
+  is_damaged = study_file.read(stored) is none
+  expect tab.is_visible("Damaged, so it can't be opened") == is_damaged
+  expect tab.count(css(".list a")) == if is_damaged { 1 } else { 2 }
+  if is_damaged {
+    tab.click(css(".list button[aria-label^=Save]"))
+    expect tab.downloads()[0].text() == stored
+  }
+}
+
+test "a study is kept apart from the others even if the damage is to its id or what's around it" {
+  bad = study_called("Bad").replace(anas_mark, "")
+  (entry, last_id) = each(
+    (`{"id":2,"study":BAD}`, "2"),
+    (`{"id":3,"study":BAD}`, "2"),
+    (`{"id":"one","study":BAD}`, "1"),
+    (`{"id":9223372036854775807,"study":BAD}`, "2"),
+    (`{"id":1,"study":BAD}`, "null"),
+    (`{"study":BAD}`, "9223372036854775807"),
+    (`{"id":1,"stuff":BAD}`, "2"),
+    (`[BAD]`, "2"),
+  )
+  whole = `{"entries":[ENTRY,{"id":2,"study":GOOD}],"last_id":LAST}`
+    .replace("ENTRY", entry.replace("BAD", bad))
+    .replace("GOOD", study_called("Good"))
+    .replace("LAST", last_id)
+  tab = open_tab("/")
+  tab.store(:unsent, "studies", whole)
+  tab.visit("/?study=2")
+  expect tab.texts(css("h1")) == ["Good"]
+  tab.visit("/")
+  work_beside(tab)
+  for target in ["Delete Good", "Delete", css(".list button[aria-label^=Save]")] {
+    tab.click(target)
+  }
+
+  expect tab.downloads()[0].text().contains(bad)
+}

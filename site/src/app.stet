@@ -19,7 +19,7 @@ claim before shelf.open_meeting() { dialog.confirm returned true }
 view Page() {
   <header class="top-bar">
     <a class="wordmark" href="?"><Icon name={icons.highlighter}/>"Coding Agreement Meeting"</a>
-    if shelf.opened is some(entry) { <StudyMenu study={entry.study}/> }
+    if shelf.opened is some(:sound(study)) { <StudyMenu study={study}/> }
   </header>
   if shelf.has_save_failed or setup.has_save_failed { <UnsavedWarning/> }
   if shelf.is_unreadable {
@@ -27,12 +27,16 @@ view Page() {
       "The studies in this browser can't be read. They may be damaged, or from a newer version of this page. Adding a study here will replace them."
     </p>
   }
-  if shelf.opened is some(entry) {
-    <StudyScreen key={entry.id} study={entry.study}/>
+  if shelf.opened is some(:sound(study)) {
+    <StudyScreen key={router.query("study")} study={study}/>
   } else if router.query("new") is not none {
     <Setup/>
   } else {
-    if router.query("study") is not none and not shelf.is_unreadable {
+    if shelf.opened is some(:damaged(damage)) {
+      <p class="alert danger" role="alert">
+        "That study is damaged, so it can't be opened. {damage.reason} To mend it, save it as a file from the list below, correct the file and open that."
+      </p>
+    } else if router.query("study") is not none and not shelf.is_unreadable {
       <p class="alert warning" role="alert">"That study isn't saved in this browser."</p>
     }
     <Home/>

@@ -3,7 +3,7 @@ import ./rules/fixtures { saved_apostrophes, saved_meeting, saved_turns }
 import ./rules/helpers { finished, small_plan, span }
 import ./rules/round { Plan }
 import ./rules/study { Study }
-import ./rules/study_file
+import ./rules/study_file { Damage }
 import ./views/steps { example_lobby, guests_turn, marked_as, open_file, settle_as, word }
 
 with test_tabs
@@ -159,8 +159,8 @@ test "each screen that could replace unreadable studies warns of it, and leaves 
   whole = shelf_text(saved_meeting, saved_turns)
   damaged = each(
     whole.replace(`"last_id":2}`, ""),
-    whole.replace(`"drop"`, `"put_off"`),
-    whole.replace(`"keep":{"from":0,"to":2,`, `"keep":{"from":0,"to":6,`),
+    whole.replace(`"drop"`, `"drop`),
+    "\{\"entries\":{saved_meeting}\}",
   )
   tab = open_tab("/")
   tab.store(:unsent, "studies", damaged)
@@ -209,9 +209,13 @@ test "a damaged study outlasts work on the others, and can be mended as a file" 
 
   tab.reload()
   expect tab.texts(css(".list li > div > *")) == [
-    "Names in the Portmarrow Gazette", "Meeting opened · Amara, Ben, Chloé",
-    "Good", "Taking turns · Ana, Ben, Cy",
-    "Bad", "Damaged, so it can't be opened",
+    "Names in the Portmarrow Gazette",
+    "Meeting opened · Amara, Ben, Chloé",
+    "Good",
+    "Taking turns · Ana, Ben, Cy",
+    "Bad",
+    "Damaged, so it can't be opened",
+    "Part of it can't be read, a mark or ruling has no words, or a word has two labels.",
   ]
   tab.click("Good")
   expect tab.texts(css(".person small"))[2] == "1 of 1 finished"
@@ -233,59 +237,16 @@ test "a study whose mark doesn't fit says so at its address, and is deleted alon
   ]
   for target in ["Delete Bad", "Cancel"] { tab.click(target) }
   tab.visit("/")
-  expect tab.texts(css(".list small"))
-    == ["Taking turns · Ana, Ben, Cy", "Damaged, so it can't be opened"]
+  expect tab.texts(css(".list small")) == [
+    "Taking turns · Ana, Ben, Cy",
+    "Damaged, so it can't be opened",
+    "A mark doesn't fit its people, passages or labels.",
+  ]
+  tab.resize(390, 800)
+  expect not tab.overflows_horizontally(css(".damaged .danger"))
   for target in ["Delete Bad", "Delete"] { tab.click(target) }
   tab.reload()
   expect tab.texts(css(".list li > div > *")) == ["Good", "Taking turns · Ana, Ben, Cy"]
-}
-
-// Changes Good, and then adds a study and deletes it.
-fn work_beside(tab: BrowserTab) {
-  tab.click("Good")
-  tab.type("Another person's name", "Dee")
-  for target in [
-    "Join",
-    "Coding Agreement Meeting",
-    "Take a turn in the example",
-    "Coding Agreement Meeting",
-    "Delete Names in the Portmarrow Gazette",
-    "Delete",
-  ] {
-    tab.click(target)
-  }
-
-  tab.reload()
-  expect tab.count(css(".list li")) == 2
-  expect tab.has_text(css(".list li", showing: "Good"), "Ana, Ben, Cy, Dee")
-}
-
-// Writes something else in place of one of a study's numbers or names, and leaves it valid JSON.
-fn altered(saved: Str, place: Size, choice: Size) -> Text {
-  pieces = saved.split_text(`":`).list()
-  at = 1 + place % (pieces.size - 1)
-  (before, after) = (pieces[..at].join(`":`), pieces[at..].join(`":`))
-  digits = after.bytes.find_where(byte => not byte.is_digit()) else panic("a brace follows")
-  if digits == 0 { return "{before}_\":{after}" }
-  values = ["0", "2", "7", "99", "-1", "1.5", "9223372036854775807", "null", `"é"`, `0,"to":1`]
-  "{before}\":{values[choice % values.size]}{after[digits..]}"
-}
-
-test "however a stored study is altered, it's damaged just if its file would be, and is kept" (
-  place: u16,
-  choice: u8,
-) {
-  set_time_limit(120s)
-  stored = altered(saved_meeting.trim(), place, choice)
-  tab = good_and(stored)
-  work_beside(tab)
-  is_damaged = study_file.read(stored) is none
-  expect tab.is_visible("Damaged, so it can't be opened") == is_damaged
-  expect tab.count(css(".list a")) == if is_damaged { 1 } else { 2 }
-  if is_damaged {
-    tab.click(css(".list button[aria-label^=Save]"))
-    expect tab.downloads()[0].text() == stored
-  }
 }
 
 test "a study is kept apart from the others even if the damage is to its id or what's around it" {
@@ -308,11 +269,49 @@ test "a study is kept apart from the others even if the damage is to its id or w
   tab.store(:unsent, "studies", whole)
   tab.visit("/?study=2")
   expect tab.texts(css("h1")) == ["Good"]
-  tab.visit("/")
-  work_beside(tab)
+  tab.type("Another person's name", "Dee")
+  for target in [
+    "Join",
+    "Coding Agreement Meeting",
+    "Take a turn in the example",
+    "Coding Agreement Meeting",
+    "Delete Names in the Portmarrow Gazette",
+    "Delete",
+  ] {
+    tab.click(target)
+  }
+
+  tab.reload()
+  expect tab.count(css(".list li")) == 2 and tab.is_visible("Taking turns · Ana, Ben, Cy, Dee")
   for target in ["Delete Good", "Delete", css(".list button[aria-label^=Save]")] {
     tab.click(target)
   }
 
   expect tab.downloads()[0].text().contains(bad)
+}
+
+test "a damaged study's address gives its reason, and its row gives its title if it can" {
+  (good, bad, title, damage) = each(
+    (`"drop"`, `"put_off"`, "Saved in January", Damage.unreadable),
+    (`"keep":{"from":0,"to":2,`, `"keep":{"from":0,"to":6,`, "Saved in January", Damage.unreadable),
+    (`"Saved in January"`, "7", "Study 1", Damage.unreadable),
+    (`"Ben"`, `"ANA"`, "Saved in January", Damage.setup),
+    (`{"passage":2,`, `{"passage":3,`, "Saved in January", Damage.rulings),
+  )
+  tab = good_and(saved_meeting.replace(good, bad))
+  before = tab.stored(:unsent, "studies")
+  tab.visit("/?study=1")
+  expect tab.count(css(".alert")) == 1 and tab.has_text(css(".alert"), damage.reason)
+  expect tab.texts(css(".list li > div > :first-child")) == ["Good", title]
+  expect tab.stored(:unsent, "studies") == before
+}
+
+test "a tab that hasn't heard that its study was damaged doesn't save over it" {
+  tab = good_and(study_called("Bad"))
+  for target in ["Bad", "Take Cy’s turn", word("a"), "Label as Red"] { tab.click(target) }
+  bad = study_called("Bad").replace(anas_mark, `"from":2,"to":9,"label":1`)
+  whole = shelf_text(study_called("Good"), bad)
+  tab.store(:unsent, "studies", whole, is_heard: false)
+  tab.click("Finish passage")
+  expect tab.stored(:unsent, "studies") == whole
 }

@@ -11,7 +11,7 @@ pub type Study { pub readonly round: Round, pub readonly minutes: Minutes? }
   // This covers each change below, and any that's added later.
   claim every method { stays_frozen(old self, self) }
 
-pub Study is Json
+pub Study is Json { is_saved = true }
 
 // If the meeting was open then it still is, and no mark or score has changed.
 spec fn stays_frozen(before: Study, after: Study) -> Bool {

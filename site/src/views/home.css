@@ -5,3 +5,5 @@
 .specimen { display: grid; gap: 1.25rem; margin: 0; }
 figcaption { --column-width: 13rem; --gap: 1rem; border-top: 1px solid var(--border); padding-top: 1.25rem; color: inherit; font-size: inherit; }
 .pitch .row { justify-content: center; }
+.damaged > * { white-space: normal; overflow-wrap: anywhere; }
+.damaged .danger { color: var(--destructive); }

@@ -1,10 +1,12 @@
 // The first screen, which shows what the page is for.
+import browser
 import icons { Icon }
 import uploads
 import widgets/dialog
 import widgets/toasts
 import ../rules/agenda
 import ../rules/example
+import ../rules/stored { Entry }
 import ../rules/study_file
 import ../shelf
 import ./labels { Legend }
@@ -68,32 +70,44 @@ view Studies() {
   </section>
 }
 
-view StudyRow(entry: shelf.Entry) {
-  live plan = entry.study.round.plan
+view StudyRow(entry: Entry) {
+  live checked = entry.check()
+  live title = study_file.title_of(entry.text()) else "Study {entry.id}"
 
   action delete() {
     skip if running
 
     detail = "Its marks, rulings and notes will be gone for good."
-    if await dialog.confirm(
-      "Delete “{@plan.title}”?",
-      detail,
-      accept: "Delete",
-      is_destructive: true,
-    ) {
+    if await dialog.confirm("Delete “{@title}”?", detail, accept: "Delete", is_destructive: true) {
       shelf.delete(entry.id)
     }
   }
 
   <li>
-    <div>
-      <a href="?study={entry.id}">{@plan.title}</a>
-      <small>
-        if entry.study.minutes is none { "Taking turns" } else { "Meeting opened" }
-        " · {@plan.people.join(", ")}"
-      </small>
-    </div>
-    <button class="ghost icon" aria-label="Delete {@plan.title}" on.click={delete()}>
+    match @checked {
+      :sound(study) => <div>
+        <a href="?study={entry.id}">{@title}</a>
+        <small>
+          if study.minutes is none { "Taking turns" } else { "Meeting opened" }
+          " · {study.round.plan.people.join(", ")}"
+        </small>
+      </div>
+      :damaged(damage) => {
+        <div class="damaged">
+          <span>{@title}</span>
+          <small class="danger">"Damaged, so it can't be opened"</small>
+          <small>{damage.reason}</small>
+        </div>
+        <button
+          class="small"
+          aria-label="Save {@title} as a file"
+          on.click={Files.download(File([entry.text()], "{@title}.json"))}
+        >
+          "Save as a file"
+        </button>
+      }
+    }
+    <button class="ghost icon" aria-label="Delete {@title}" on.click={delete()}>
       <Icon name={icons.trash}/>
     </button>
   </li>

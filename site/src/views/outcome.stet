@@ -58,7 +58,7 @@ view AgreedLabels(round: Round, minutes: Minutes, items: [Item], on.discuss: Lis
       <article class="ruled">
         <small class="row spread muted">
           "Passage {passage + 1}"
-          if not @compared.has(passage) {
+          if not @compared.has(Size(passage)) {
             <span>"Left out, since fewer than two people finished it"</span>
           } else if not open.is_empty() {
             <button

@@ -1,0 +1,117 @@
+// The studies as a browser stores them. Each is kept as its file's text, and is read by itself, so
+// one that's damaged is carried along untouched.
+import format { Coded }
+import json { Json, RawJson }
+import ./study { Study }
+import ./study_file { Checked }
+
+pub type Entry { pub readonly key id: Int, study: RawJson }
+pub Entry is Json
+
+pub fn Entry.text(self) -> Str { @study.text() }
+
+// A sound study as a change left it. Checking a large one again would slow each key that's typed.
+pub type Written { study: Study, text: Text }
+
+pub fn Entry.check(self, latest: Written? = none) -> Checked {
+  if latest is some(written) and written.text == @text() { return :sound(written.study) }
+  study_file.check(@text())
+}
+
+pub type Shelf { pub readonly entries: List<Entry> = [], last_id: Int = 0 }
+  // An id names just one study, and the next id names none.
+  claim every later in 0..@entries.size {
+    every earlier in 0..later { @entries[earlier].id != @entries[later].id }
+  }
+  claim every entry in @entries { entry.id <= @last_id }
+
+pub fn Shelf.new() -> Shelf { Shelf {} }
+
+// Adds the study unless the very same one is already here, and returns its id.
+pub fn Shelf.add(edit self, added: Study) -> Int {
+  claim identical(self, old self)
+    or (identical(@entries[1..], old @entries[..])
+      and @entries[0].id == result
+      and @entries[0].text() == json.encode(added))
+
+  if @entries.first_where(entry => json.try_decode<Study>(entry.text()) == added) is some(same) {
+    return same.id
+  }
+
+  @last_id += 1
+  @entries.insert(0, Entry { id: @last_id, study: json.encode_raw(added) })
+  @last_id
+}
+
+pub fn Shelf.delete(edit self, id: Int) {
+  claim identical(@entries, (old @entries).filter(entry => entry.id != id))
+
+  @entries.retain(entry => entry.id != id)
+}
+
+// Does nothing, and returns none, if that study is damaged or gone.
+pub fn Shelf.change<E>(
+  edit self,
+  id: Int,
+  latest: Written?,
+  make_change: pure fn(edit Study) fails E,
+) -> Written? fails E {
+  claim @entries.size == old @entries.size
+  claim every at, entry in old @entries {
+    @entries[at].id == entry.id and (entry.id == id or identical(@entries[at], entry))
+  }
+
+  at = try @entries.find_where(entry => entry.id == id)
+  :sound(found) = @entries[at].check(latest) else return none
+  var changed = found
+  make_change(edit changed)
+  @entries[at].study = json.encode_raw(changed)
+  Written { study: changed, text: @entries[at].text() }
+}
+
+pub Shelf is Json {
+  fn put_to(self, edit out: json.Out, depth: format.Levels) {
+    PlainShelf { entries: @entries, last_id: @last_id }.put_to(edit out, depth)
+  }
+
+  fn get_from<I: format.Reader of json.In>(edit input: I, depth: format.Levels) -> Shelf? {
+    shelf_of(try FoundShelf.get_from(edit input, depth))
+  }
+}
+
+pub Shelf is format.AsWritten
+
+data PlainShelf is Json { entries: List<Entry>, last_id: Int }
+
+// These ask only as much of the text as it takes to tell the studies apart.
+data FoundShelf is Json { entries: List<RawJson> = [], last_id: RawJson? }
+data FoundEntry is Json { id: RawJson? = none, study: RawJson }
+
+// A study that has no id of its own gets a new one.
+fn shelf_of(whole: FoundShelf) -> Shelf {
+  found =
+    whole.entries.map(raw => json.try_decode<FoundEntry>(raw.text()) else FoundEntry { study: raw })
+  ids = found.map(entry => id_in(entry.id))
+  var last_id: Int = (ids + [id_in(whole.last_id)]).filter_map(id => id).max() else 0
+  var entries = List<Entry>()
+  for at, entry in found {
+    invariant every id in ids { id is not some(taken) or taken <= last_id }
+    invariant every kept in entries { kept.id <= last_id }
+    invariant every later in 0..entries.size {
+      every earlier in 0..later { entries[earlier].id != entries[later].id }
+    }
+
+    // A damaged study mustn't take a sound one's address.
+    gives_way = ids.count(id => id == ids[at]) > 1 and study_file.read(entry.study.text()) is none
+    if ids[at] is some(id) and not gives_way and not entries.any(other => other.id == id) {
+      entries.push(Entry { id, study: entry.study })
+    } else {
+      last_id += 1
+      entries.push(Entry { id: last_id, study: entry.study })
+    }
+  }
+
+  Shelf { entries, last_id }
+}
+
+fn id_in(raw: RawJson?) -> Size? { Size.of(try (try raw).text().to_int()) }

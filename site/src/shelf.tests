@@ -315,3 +315,14 @@ test "a tab that hasn't heard that its study was damaged doesn't save over it" {
   tab.click("Finish passage")
   expect tab.stored(:unsent, "studies") == whole
 }
+
+test "someone who joins in two tabs at once is added once, so the study stays sound" {
+  tab = good_and(study_called("Other"))
+  tab.click("Good")
+  joined = study_called("Good").replace(`"Cy"`, `"Cy","Dee"`)
+  tab.store(:unsent, "studies", shelf_text(joined, study_called("Other")), is_heard: false)
+  tab.type("Another person's name", "dee")
+  tab.click("Join")
+  tab.reload()
+  expect tab.texts(css(".person strong")) == ["Ana", "Ben", "Cy", "Dee"]
+}

@@ -29,7 +29,10 @@ pub fn set_sheet(person: Size, passage: Size, sheet: Sheet) {
   change(study => study.set_sheet(person, passage, sheet))
 }
 
-pub fn add_person(name: Str) { change(study => study.add_person(name)) }
+// Another tab may just have added the name, and a study that had it twice would count as damaged.
+pub fn add_person(name: Str) {
+  change(study => if not study.round.plan.has_person(name) { study.add_person(name) })
+}
 
 pub fn open_meeting() { change(study => study.open_meeting()) }
 

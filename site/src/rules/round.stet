@@ -1,5 +1,6 @@
 // A round of marking: what there is to mark, and what each person made of it.
 import json { Json }
+import unicode
 import ./agenda { Item }
 import ./agreement { Tally }
 import ./pairing { Mark }
@@ -32,6 +33,10 @@ pub fn Plan.fits(self, passage: Size, marked: [Span]) -> Bool {
   if passage >= @passages.size { return false }
   word_count = @words_in(passage).size
   marked.all(span => span.to <= word_count and span.label < @labels.size)
+}
+
+pub fn Plan.has_person(self, name: Str) -> Bool {
+  @people.any(other => unicode.name_key(other) == unicode.name_key(name))
 }
 
 pub fn Plan.names(self, people: [Size]) -> Text {

@@ -4,7 +4,7 @@ import icons { Icon }
 import unicode
 import widgets/dialog
 import ../rules/report
-import ../rules/round { Round }
+import ../rules/round { Plan, Round }
 import ../shelf
 
 pub view Lobby(round: Round, on.turn: Size) {
@@ -53,16 +53,16 @@ pub view Lobby(round: Round, on.turn: Size) {
           </li>
         }
       </ul>
-      <JoinForm people={round.plan.people}/>
+      <JoinForm plan={round.plan}/>
     </section>
     <MeetingDoor round={round}/>
   </main>
 }
 
-view JoinForm(people: [Text]) {
+view JoinForm(plan: Plan) {
   var name = ""
   live key = unicode.name_key(@name)
-  live is_taken = people.any(other => unicode.name_key(other) == @key)
+  live is_taken = plan.has_person(@name)
 
   fn join() {
     shelf.add_person(unicode.trim(@name))

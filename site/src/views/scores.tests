@@ -1,6 +1,6 @@
 import test_tabs { css }
 import ../rules/fixtures { saved_meeting }
-import ./steps { example_meeting, new_study, opened_file, take_turn }
+import ./steps { example_meeting, new_study, opened_file, staff_meeting, take_turn }
 
 with test_tabs
 
@@ -57,4 +57,20 @@ test "one span and two over the same words score alike and are queued, and the t
   expect tab.is_visible(
     "Scores go word by word, so one span and two spans over the same words score alike, and the difference is still queued as a dispute."
   )
+}
+
+test "Alexandra's and Alexander's pairs, and Management support, are shown whole" {
+  tab = staff_meeting()
+  for width in [1280, 390] {
+    tab.resize(width, 800)
+    pairs = tab.texts(css("#by-pair td:first-child"))
+    expect pairs.size == 10 and pairs[0] == "Alexandra Okonkwo and Alexander Berg"
+    for names in pairs {
+      expect not tab.overflows_horizontally(css("#by-pair td", text: names))
+    }
+
+    for cell in ["#by-label td", "#by-pair th"] {
+      expect not tab.overflows_horizontally(css(cell, showing: "Management support"))
+    }
+  }
 }

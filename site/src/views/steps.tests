@@ -1,5 +1,10 @@
 // Steps that several screens' tests take.
 import test_tabs { BrowserTab, css, open_tab }
+import ../rules/helpers { finished, small_plan, span }
+import ../rules/round { Label, Plan }
+import ../rules/spans { Span }
+import ../rules/study { Study }
+import ../rules/study_file
 
 pub fn example_lobby() -> BrowserTab {
   tab = open_tab("/")
@@ -22,6 +27,43 @@ pub fn opened_file(text: Str) -> BrowserTab {
   tab = open_tab("/")
   open_file(tab, text)
   tab
+}
+
+// Everyone has finished the one passage. The first people have these marks, and the rest have none.
+pub fn meeting_of(
+  people: [Text],
+  labels: [Text],
+  passage: Str,
+  marked: [List<Span>],
+) -> BrowserTab {
+  var held = Study(Plan {
+    ..small_plan(),
+    people,
+    labels: labels.map(name => Label { name }),
+    passages: [passage],
+  })
+
+  for person in 0..people.size {
+    held.set_sheet(person, 0, finished(marked.get(person) else []))
+  }
+
+  held.open_meeting()
+  opened_file(study_file.write(held))
+}
+
+pub const staff: List<Text> = ["Alexandra Okonkwo", "Alexander Berg", "Mei", "Sam", "Priyanka"]
+
+pub const themes: List<Text> = [
+  "Workload", "Management support", "Pay", "Training", "Team", "Hours", "Tools", "Safety",
+  "Recognition", "Emotional burden", "Career", "Other",
+]
+
+// Alexandra has given "I" the second label, and Alexander has given it the tenth.
+pub fn staff_meeting() -> BrowserTab {
+  meeting_of(staff, themes, "Most days I feel that nobody listens", [
+    [span(2, 3, 1)],
+    [span(2, 3, 9)],
+  ])
 }
 
 pub fn guests_turn() -> BrowserTab {

@@ -1,6 +1,6 @@
 import test_tabs { css }
 import ../rules/fixtures { saved_meeting }
-import ./steps { example_meeting, new_study, opened_file, staff_meeting, take_turn }
+import ./steps { example_meeting, meeting_of, new_study, opened_file, staff_meeting, take_turn }
 
 with test_tabs
 
@@ -72,5 +72,38 @@ test "Alexandra's and Alexander's pairs, and Management support, are shown whole
     for cell in ["#by-label td", "#by-pair th"] {
       expect not tab.overflows_horizontally(css(cell, showing: "Management support"))
     }
+  }
+}
+
+test "whatever the names, no cell of either table is cut off, and the scores stay in reach" {
+  set_time_limit(120s)
+  name = each(
+    "Jo",
+    "María de los Ángeles Fernández de Córdoba y Álvarez de Toledo",
+    "Donaudampfschifffahrtselektrizitätenhauptbetriebswerkbau",
+    "北京大学计算语言学教育部重点实验室",
+  )
+  names = List.filled_by(9, at => "{name}{at}")
+  tab = meeting_of(names, names[..2], "Nothing to mark", [])
+  for width in [1280, 700, 390] {
+    tab.resize(width, 800)
+    expect not tab.overflows_horizontally(css("html"))
+    expect tab.count(css("#by-pair td:first-child"), showing: " and ") == 36
+    first_row = "tr:nth-child(1 of :has(.verdict))"
+    rows: List<(Text, Int)> = [
+      ("#by-label {first_row}", 6),
+      ("#by-pair thead tr", 5),
+      ("#by-pair {first_row}", 5),
+    ]
+    for (row, columns) in rows {
+      for column in 1..=columns {
+        expect not tab.overflows_horizontally(css("{row} > :nth-child({column})"))
+      }
+    }
+
+    // The names stay put while the scores scroll, so each column has to fit beside them.
+    headers = tab.bounding_boxes(css("#by-pair th"))
+    room = tab.bounding_box(css("#by-pair .data-table")).width - headers[0].width
+    expect headers[1..].all(header => header.width <= room)
   }
 }

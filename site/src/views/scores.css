@@ -25,6 +25,18 @@ button.tile:enabled:hover { border-color: var(--foreground); }
 .fill { display: block; height: 100%; border-radius: inherit; background: var(--tone); print-color-adjust: exact; }
 .track::after { content: ""; position: absolute; inset: -4px 20% -4px 67%; border-inline: 1px solid var(--foreground); }
 
+/* Long names wrap, so that the pinned column of pairs leaves room for the scores beside it. */
+.pair, #by-pair :global(th > span), #by-label :global(.label-chip) {
+  display: inline-block;
+  width: max-content;
+  white-space: normal;
+  overflow-wrap: anywhere;
+}
+
+.pair { max-width: min(20rem, 36vw); padding-block: 0.3rem; }
+#by-pair :global(th > span) { max-width: min(12rem, 36vw); }
+#by-label :global(.label-chip) { max-width: min(20rem, 70vw); }
+
 @media (max-width: 52rem) {
   .summary { grid-template-columns: 1fr 1fr; gap: 0.75rem; }
 }

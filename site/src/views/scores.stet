@@ -61,6 +61,9 @@ view VerdictBadge(alpha: Int?) {
   <span class="verdict verdict-{verdict_on(alpha).name}">{verdict_on(alpha).title}</span>
 }
 
+// Each table is one long page, since a table with no pages cuts its cells to one line.
+const all_rows = data_table.Query { page_size: u32.max_value() }
+
 data LabelRow { label: Size, name: Text, alpha: Int?, observed: F64?, chance: F64?, disputes: Int }
 LabelRow is fields.Fields
 
@@ -85,7 +88,9 @@ view LabelTable(labels: [Label], tally: Tally, items: [Item]) {
     column("chance", "By chance"),
     column("disputes", "In dispute"),
   ]
-  live table = data_table.table(@rows, row => "{row.label}", @columns, is_paged: false)
+  var query = all_rows
+  live table =
+    data_table.table(@rows, row => "{row.label}", @columns, @query, on.query: @query = value)
 
   <data_table.Table table={@table} label="Agreement for each label">
     view cell(row, field) {
@@ -147,7 +152,8 @@ view PairTable(round: Round) {
       @labels.size,
       at => column("{at}", @labels[at].name, numeric: true, has_data: false),
     )
-  live table = data_table.table(@rows, row => row.id, @columns, is_paged: false)
+  var query = all_rows
+  live table = data_table.table(@rows, row => row.id, @columns, @query, on.query: @query = value)
 
   <data_table.Table
     table={@table}
@@ -156,7 +162,9 @@ view PairTable(round: Round) {
     class="pin-first"
   >
     view cell(row, field) {
-      if field is "names" | "passages" {
+      if field == "names" {
+        <span class="pair">{row.names}</span>
+      } else if field == "passages" {
         {@table.cell_text(row, field)}
       } else {
         alpha = if field.to_int() is some(label) { row.by_label[label] } else { row.alpha }

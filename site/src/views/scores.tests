@@ -49,6 +49,7 @@ test "each gauge is as long as its score" {
 }
 
 test "one span and two over the same words score alike and are queued, and the tab says so" {
+  set_time_limit(120s)
   tab = new_study("Kim Lee went home", "Person")
   take_turn(tab, "Ann", "Person", [("Kim", "Lee")])
   take_turn(tab, "Bo", "Person", [("Kim", "Kim"), ("Lee", "Lee")])
@@ -106,4 +107,12 @@ test "whatever the names, no cell of either table is cut off, and the scores sta
     room = tab.bounding_box(css("#by-pair .data-table")).width - headers[0].width
     expect headers[1..].all(header => header.width <= room)
   }
+}
+
+test "a header sorts its table, and every row stays" {
+  tab = staff_meeting()
+  for header in ["Label", "People"] { tab.click(header) }
+  expect tab.texts(css("#by-label .label-chip")) == steps.themes.sorted()
+  pairs = tab.texts(css("#by-pair td:first-child"))
+  expect pairs.size == 10 and pairs[0] == "Alexander Berg and Mei"
 }

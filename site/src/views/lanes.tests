@@ -2,7 +2,7 @@ import test_tabs { BrowserTab, css }
 import ../rules/helpers { finished, small_plan, span }
 import ../rules/study { Study }
 import ../rules/study_file
-import ./steps { example_disputes, opened_file }
+import ./steps { example_disputes, opened_file, staff_meeting }
 
 with test_tabs
 
@@ -75,6 +75,23 @@ test "in any mix of scripts, the lanes have the words where a turn has them, eac
       })
 
       expect 0.0 <= word.x and word.x + word.width <= F64(width)
+    }
+  }
+}
+
+test "the two bars under “I” say whose they are and which label they have, and a key explains them" {
+  tab = staff_meeting()
+  for part in ["Disputes", "Marks"] {
+    tab.click(part)
+    key = tab.texts(css(".key li"))
+    expect key.has("AO Alexandra Okonkwo") and key.has("2 Management support")
+    expect key.has("AB Alexander Berg") and key.has("10 Emotional burden")
+    expect tab.count(css(".bar")) == 2
+    for width in [1280, 390] {
+      tab.resize(width, 800)
+      for tag in ["AO 2", "AB 10"] {
+        expect not tab.overflows_horizontally(css(".bar[data-tag='{tag}']"))
+      }
     }
   }
 }

@@ -1,8 +1,8 @@
-import test_tabs { BrowserTab, css }
+import test_tabs { BoundingBox, BrowserTab, css }
 import ../rules/helpers { finished, small_plan, span }
 import ../rules/study { Study }
 import ../rules/study_file
-import ./steps { example_disputes, opened_file, staff_meeting }
+import ./steps { example_disputes, meeting_of, opened_file, staff_meeting }
 
 with test_tabs
 
@@ -93,5 +93,49 @@ test "the two bars under “I” say whose they are and which label they have, a
         expect not tab.overflows_horizontally(css(".bar[data-tag='{tag}']"))
       }
     }
+  }
+}
+
+// What the key on the screen gives for this person or label, and for no other.
+fn short_form(tab: BrowserTab, name: Str) -> Text {
+  key = tab.texts(css(".key li"))
+  line = key.first_where(each => each.cut(' ').1 == name) else panic("the key lacks a name")
+  short = line.cut(' ').0
+  expect key.count(each => each.cut(' ').0 == short) == 1
+  short
+}
+
+test "whatever the names and the words, each marked word has a whole tag that the key explains" {
+  set_time_limit(120s)
+  (people, passage) = each(
+    (["Alexandra", "Alexander", "Álex"], "I l'a I i 1 j it ill of Wm a"),
+    (["Wendy Moss", "Will Moss", "W M"], "fit list is fifi 11 % £ tit sir jilt lilt its"),
+    (["李明", "李梅", "Анна"], "ו א יין ا لا 在北京 ı ί г é"),
+  )
+
+  // Two people give each word its own label. The third's one span wraps on the narrow screen.
+  tab = meeting_of(people.map(name => Text(name)), steps.themes, passage, [
+    List.filled_by(12, at => span(at, at + 1, at)),
+    List.filled_by(12, at => span(at, at + 1, 11 - at)),
+    [span(0, 12, 9)],
+  ])
+  for (part, width) in [("Disputes", 1280), ("Marks", 280)] {
+    tab.click(part)
+    tab.resize(width, 800)
+    initials = people.map(name => short_form(tab, name))
+    numbers = steps.themes.map(name => short_form(tab, name))
+    expect tab.count(css(".bar[data-tag='{initials[2]} {numbers[9]}']")) == 12
+    for person in 0..2 {
+      for label, number in numbers {
+        bar = css(".bar[data-tag='{initials[person]} {number}']")
+        expect tab.attribute(bar, "data-tip") == "{people[person]}: {steps.themes[label]}"
+        expect not tab.overflows_horizontally(bar)
+      }
+    }
+
+    // Each bar is half a pixel wider than its word, so that a span has no seams.
+    bars = tab.bounding_boxes(css(".bar[data-tag]"))
+      .map(bar => BoundingBox { ..bar, x: bar.x + 0.5, width: bar.width - 1.0 })
+    expect bars.size == 36 and bars.all(bar => bars.count(other => other.overlaps(bar)) == 1)
   }
 }

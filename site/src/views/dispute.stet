@@ -8,7 +8,7 @@ import ../rules/round { Plan, Round }
 import ../rules/spans { Marks, Span }
 import ../shelf
 import ./labels { LabelChip }
-import ./lanes { Lanes }
+import ./lanes { Lanes, LanesKey }
 import ./marker { Marker }
 
 table question_for(kind: Kind) -> Str {
@@ -47,6 +47,7 @@ pub view Dispute(round: Round, minutes: Minutes, item: Item) {
     readings={round.readings(@passage, round.everyone())}
     focus={item.extent()}
   />
+  <LanesKey plan={@plan}/>
   if not item.crossing.is_empty() { <Crossing plan={@plan} item={item}/> }
   <Choices plan={@plan} minutes={minutes} item={item}/>
   <div class="row">

@@ -9,8 +9,7 @@ import ../rules/example
 import ../rules/stored { Entry }
 import ../rules/study_file
 import ../shelf
-import ./labels { Legend }
-import ./lanes { Lanes }
+import ./lanes { Lanes, LanesKey }
 
 const sample = example.marked_study().round
 
@@ -115,7 +114,7 @@ view StudyRow(entry: Entry) {
 
 view Specimen() {
   <figure class="paper specimen" aria-label="One passage, as three people marked it">
-    <Legend labels={sample.plan.labels}/>
+    <LanesKey plan={sample.plan}/>
     <Lanes plan={sample.plan} passage={0} readings={sample.readings(0, sample.everyone())}/>
     <figcaption class="columns">
       for kind in agenda.dispute_kinds {

@@ -8,9 +8,3 @@ pub fn hue_of(label: Size) -> Int { hues[label % hues.size] + label / hues.size 
 pub view LabelChip(labels: [Label], label: Size) {
   <span class="label-chip hued" style.--hue={hue_of(label)}>{labels[label].name}</span>
 }
-
-pub view Legend(labels: [Label]) {
-  <div class="row legend">
-    for label in 0..labels.size { <LabelChip labels={labels} label={label}/> }
-  </div>
-}

@@ -1,3 +1,5 @@
+.lanes, .key { --tag-font: ui-monospace, Menlo, Consolas, monospace; }
+
 .lanes {
   overflow-x: clip;
   --lane-height: 0.875rem;
@@ -16,7 +18,6 @@
 .bar.faded {
   background: color-mix(in oklab, var(--bar) 25%, var(--card));
   color: var(--muted-foreground);
-  font-weight: 400;
 }
 
 .bar {
@@ -26,17 +27,20 @@
   height: calc(var(--lane-height) - 2px);
   background: var(--bar);
   color: var(--ink);
-  font: normal 700 0.625rem / calc(var(--lane-height) - 2px) var(--font-sans);
+  font: normal 400 0.68rem / calc(var(--lane-height) - 2px) var(--tag-font);
 }
 
-.bar[data-name] { z-index: 1; }
-
-.bar[data-name]::before {
-  content: attr(data-name);
-  position: absolute;
-  inset-inline-start: 3px;
-  max-width: 5em;
-  overflow: hidden;
-  text-overflow: ellipsis;
-  white-space: nowrap;
+.bar[data-tag]::before {
+  content: attr(data-tag) / "";
+  padding-inline-start: 2px;
+  word-spacing: -0.5ch;
 }
+
+/* This is a span's first bar. A screen reader hears it in full, and none of the rest. */
+.bar[data-name]::before { content: attr(data-tag) / attr(data-tip); font-weight: 700; }
+
+.key { display: grid; gap: 0.4rem; font-size: 0.85rem; }
+.key ul { margin: 0; padding: 0; row-gap: 0.3rem; list-style: none; }
+.key ul:first-child { column-gap: 1rem; }
+.key li { margin: 0; overflow-wrap: anywhere; }
+.key b { font-family: var(--tag-font); font-weight: 700; }

@@ -1,5 +1,6 @@
 // A passage with a lane under each line for every reader, so that their marks can be compared.
 import unicode
+import ../rules/initials
 import ../rules/round { Plan }
 import ../rules/spans { Reading, Span }
 import ../rules/words { Word }
@@ -7,12 +8,16 @@ import ./labels { hue_of }
 
 const words_of_context = 25
 
+// In ems of the passage where that's smallest, which is on a phone. It follows from lanes.css.
+const tag_letter_width = 0.37
+
 // With a `focus`, everything else is faded, and a long passage is cut down to the words around it.
 pub view Lanes(plan: Plan, passage: Size, readings: [Reading], focus: Span? = none) {
   live text = plan.words_in(passage)
   live area = focus else Span { from: 0, to: @text.size, label: 0 }
   live from = max(@area.from - words_of_context, 0)
   live to = min(@area.to + words_of_context, @text.size)
+  live short_names = initials.of_all(plan.people)
 
   <p class="passage lanes" dir="auto" style.--lanes={readings.size}>
     if @from > 0 { "… " }
@@ -20,9 +25,16 @@ pub view Lanes(plan: Plan, passage: Size, readings: [Reading], focus: Span? = no
       <Unbroken text={@text} run={run}>
         view piece(shown, word, is_gap) {
           if not shown.is_empty() {
+            bars = bars_at(readings, @short_names, word, is_gap)
+            room = room_for(bars, shown)
             <span class="piece" class.aside={not @area.covers(word)}>
-              {shown}
-              <Bars plan={plan} readings={readings} area={@area} word={word} is_gap={is_gap}/>
+              // Padding on the piece itself would follow its bars past a change of direction.
+              if room > 0.0 {
+                <span style.padding-inline-end="{room}em">{shown}</span>
+              } else {
+                {shown}
+              }
+              <Bars plan={plan} bars={bars} area={@area} word={word}/>
             </span>
           }
         }
@@ -69,19 +81,70 @@ view Unbroken(text: [Word], run: Run, piece: view(Str, Int, Bool)) {
   <wbr/>
 }
 
+// A tag says whose bar it is and which label it has. Every word of a span has one, since a line may
+// begin at any of them.
+data Bar { key person: Size, lane: Size, span: Span, tag: Text? }
+
 // The bars under one word, or under the gap that follows it.
-view Bars(plan: Plan, readings: [Reading], area: Span, word: Int, is_gap: Bool) {
-  for lane, reading in readings key reading.person {
+fn bars_at(readings: [Reading], short_names: [Text], word: Int, is_gap: Bool) -> List<Bar> {
+  var bars = List<Bar>()
+  for lane, reading in readings {
     span = reading.marks.at(word) else continue
     if is_gap and not span.covers(word + 1) { continue }
-    name = plan.people[reading.person]
+    tag = if is_gap { none } else { some("{short_names[reading.person]} {span.label + 1}") }
+    bars.push(Bar { person: reading.person, lane, span, tag })
+  }
+
+  bars
+}
+
+// How much wider a word has to be for its tags to fit, in ems. A browser gives a least width only
+// to a box, and words in boxes lose their order in mixed scripts.
+fn room_for(bars: [Bar], word: Str) -> F64 {
+  longest = bars.filter_map(bar => bar.tag?.size).max() else return 0.0
+  word_width = unicode.graphemes(word).list().sum(letter => least_width(letter))
+  max(F64(longest) * tag_letter_width - word_width, 0.0)
+}
+
+// A low guess, in ems, so that a word gets too much room sooner than too little.
+fn least_width(letter: Str) -> F64 {
+  if letter.size > 1 {
+    return if unicode.display_width(letter) > 1 { 0.6 } else { 0.2 }
+  }
+
+  if "fijlrtIJ'.,:|".contains(letter) { 0.22 } else { 0.4 }
+}
+
+view Bars(plan: Plan, bars: [Bar], area: Span, word: Int) {
+  for bar in bars {
+    name = plan.people[bar.person]
     <i
       class="bar hued"
-      class.faded={not span.overlaps(area)}
-      style.--hue={hue_of(span.label)}
-      style.--lane={lane}
-      data-tip="{name}: {plan.labels[span.label].name}"
-      data-name={if span.from == word and not is_gap { some(name) } else { none }}
+      class.faded={not bar.span.overlaps(area)}
+      style.--hue={hue_of(bar.span.label)}
+      style.--lane={bar.lane}
+      data-tip="{name}: {plan.labels[bar.span.label].name}"
+      data-tag={bar.tag}
+      data-name={if bar.span.from == word and bar.tag is not none { some(name) } else { none }}
     ></i>
   }
+}
+
+// What the two halves of a tag stand for.
+pub view LanesKey(plan: Plan) {
+  <div class="key" role="group" aria-label="Key to the bars">
+    <ul class="row" aria-label="People">
+      for person, short in initials.of_all(plan.people) key person {
+        <li><b>{short}</b> " " <bdi>{plan.people[person]}</bdi></li>
+      }
+    </ul>
+    <ul class="row legend" aria-label="Labels">
+      for at, label in plan.labels key at {
+        <li class="label-chip hued" style.--hue={hue_of(at)}>
+          <b>{at + 1}</b> " " <bdi>{label.name}</bdi>
+        </li>
+      }
+    </ul>
+    <p class="muted">"A bar shows its person and its label, in bold where a span begins."</p>
+  </div>
 }

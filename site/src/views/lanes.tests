@@ -57,9 +57,15 @@ test "in any mix of scripts, the lanes have the words where a turn has them, eac
   for target in ["End my turn", "Open the meeting", "Show the marks", "Marks"] { tab.click(target) }
   pieces = texts.map(text => css(".piece", showing: text))
 
+  // A short word is widened to fit its tags, which moves those to its right by as much.
+  boxes = pieces.map(piece => tab.bounding_box(piece))
+  added = List.filled_by(boxes.size, at => (boxes[at].x, boxes[at].width - in_turn[at].width))
+  expect added.all(each => -1.0 < each.1 < 26.0)
+  lefts = boxes.map(box => box.x - added.filter(each => each.0 < box.x).sum(each => each.1))
+
   // Each step is compared by itself, since the lanes lose a pixel or so of kerning at some spaces.
   for at in 1..pieces.size {
-    step = tab.bounding_box(pieces[at]).x - tab.bounding_box(pieces[at - 1]).x
+    step = lefts[at] - lefts[at - 1]
     expect (step - (in_turn[at].x - in_turn[at - 1].x)).abs() < 2.0
   }
 

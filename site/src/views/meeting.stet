@@ -3,8 +3,7 @@ import widgets/tabs
 import ../rules/agenda { Item, ItemId }
 import ../rules/minutes { Minutes }
 import ../rules/round { Round }
-import ./labels { Legend }
-import ./lanes { Lanes }
+import ./lanes { Lanes, LanesKey }
 import ./outcome { Outcome }
 import ./queue { Queue }
 import ./scores { Scores }
@@ -81,10 +80,8 @@ pub view Meeting(round: Round, minutes: Minutes) {
 
 view OriginalMarks(round: Round) {
   <section class="paper stack">
-    <header class="row spread">
-      <h2>"What everyone marked"</h2>
-      <Legend labels={round.plan.labels}/>
-    </header>
+    <h2>"What everyone marked"</h2>
+    <LanesKey plan={round.plan}/>
     for passage in 0..round.plan.passages.size {
       readings = round.readings(passage, round.everyone())
       names = round.plan.names(readings.map(reading => reading.person))

@@ -174,6 +174,14 @@ test "each screen that could replace unreadable studies warns of it, and leaves 
   expect tab.is_visible("Whose turn is it?") and tab.count(css(".alert")) == 0
 }
 
+test "adding a study to storage that can't be told apart sets the old text aside" {
+  cut = shelf_text(saved_meeting, saved_turns).replace(`"last_id":2}`, "")
+  tab = open_tab("/")
+  tab.store(:unsent, "studies", cut)
+  tab.click("Take a turn in the example")
+  expect tab.is_visible("Whose turn is it?") and tab.stored(:unsent, "studies.unread") == cut
+}
+
 // Ana and Ben have each marked one of its four words.
 fn study_called(title: Str) -> Text {
   plan = small_plan()

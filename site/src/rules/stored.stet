@@ -33,6 +33,7 @@ pub fn Shelf.add(edit self, added: Study) -> Int {
     or (identical(@entries[1..], old @entries[..])
       and @entries[0].id == result
       and @entries[0].text() == json.encode(added))
+  claim any entry in @entries { entry.id == result }
 
   if @entries.first_where(entry => json.try_decode<Study>(entry.text()) == added) is some(same) {
     return same.id

@@ -5,6 +5,7 @@ import widgets/toasts
 import widgets/tooltips
 import ./rules/study { Study }
 import ./shelf
+import ./views/handing
 import ./views/home { Home }
 import ./views/lobby { Lobby }
 import ./views/meeting { Meeting }
@@ -73,9 +74,12 @@ view StudyScreen(study: Study) {
       name={study.round.plan.people[person]}
       sheets={study.round.sheets_of(person)}
       on.save={shelf.set_sheet(person, value.0, value.1)}
+      on.hand_in={handing.save_marks(study, person)}
       on.leave={@turn = none}
     />
   } else {
-    <Lobby round={study.round} on.turn={@turn = value}/>
+    <Lobby round={study.round} on.turn={@turn = value}>
+      <handing.Steps on.hand_out={handing.save_blank_copy(study)}/>
+    </Lobby>
   }
 }

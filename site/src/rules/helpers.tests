@@ -1,6 +1,7 @@
 // Small values for the tests of the rules, so that generated spans often overlap.
 import ./round { Label, Plan, Sheet }
 import ./spans { Marks, Reading, Span }
+import ./study { Study }
 
 pub type FewWords = Int where 0 <= it <= 7
 pub type Few = Int where 0 <= it <= 2
@@ -46,3 +47,34 @@ pub fn small_plan() -> Plan {
 }
 
 pub fn finished(spans: [Span]) -> Sheet { Sheet { marks: Marks.of(spans), is_finished: true } }
+
+// The labels are Person and Place, and nobody has marked anything.
+pub fn trips_plan() -> Plan {
+  Plan {
+    title: "Trips",
+    labels: ["Person", "Place"].map(name => Label { name }),
+    people: ["Ann", "Bo"],
+    passages: ["Kim Lee went to Paris", "Ana left Rome today", "Nothing happened here"],
+    splitting: :elisions,
+  }
+}
+
+// The first people have these sheets, for the first passages.
+pub fn study_of(plan: Plan, work: [List<Sheet>]) -> Study {
+  var made = Study(plan)
+  for person, sheets in work {
+    for passage, sheet in sheets { made.set_sheet(person, passage, sheet) }
+  }
+
+  made
+}
+
+// In Trips, "Kim Lee" and "Ana" are people, and "Paris" and "Rome" are places.
+pub fn anns_work() -> List<Sheet> {
+  [finished([span(0, 2), span(4, 5, 1)]), finished([span(0, 1), span(2, 3, 1)]), finished([])]
+}
+
+// In Trips, "Kim" and "Rome" are people, and "Paris" is a place.
+pub fn bos_work() -> List<Sheet> {
+  [finished([span(0, 1), span(4, 5, 1)]), finished([span(2, 3)]), finished([])]
+}

@@ -30,6 +30,32 @@ pub fn Study.new(take plan: Plan) -> Study {
   Study { round: Round(plan), minutes: none }
 }
 
+// The whole setup, and nobody's work.
+pub fn Study.blank_copy(self) -> Study {
+  claim result.round.plan == @round.plan and result.minutes is none
+  claim every person: Size {
+    every passage: Size { result.round.sheet(person, passage) == Sheet {} }
+  }
+
+  Study(@round.plan)
+}
+
+// The whole setup, and one person's work alone.
+pub fn Study.copy_for(self, owner: Size) -> Study {
+  claim result.round.plan == @round.plan and result.minutes is none
+  claim every passage in 0..@round.plan.passages.size {
+    result.round.sheet(owner, passage) == @round.sheet(owner, passage)
+  }
+
+  claim every person: Size {
+    every passage: Size { person == owner or result.round.sheet(person, passage) == Sheet {} }
+  }
+
+  var own = @blank_copy()
+  for passage, sheet in @round.sheets_of(owner) { own.set_sheet(owner, passage, sheet) }
+  own
+}
+
 // Marks that were made after seeing other people's wouldn't be independent, so they're ignored.
 pub fn Study.set_sheet(edit self, person: Size, passage: Size, sheet: Sheet) {
   claim if @minutes is none { @round.sheet(person, passage) == sheet }

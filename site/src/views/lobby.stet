@@ -7,7 +7,7 @@ import ../rules/report
 import ../rules/round { Plan, Round }
 import ../shelf
 
-pub view Lobby(round: Round, on.turn: Size) {
+pub view Lobby(round: Round, children: view(), on.turn: Size) {
   // A slip of the finger mustn't show someone else's marks.
   action start_turn(person: Size) {
     skip if running
@@ -55,6 +55,7 @@ pub view Lobby(round: Round, on.turn: Size) {
       </ul>
       <JoinForm plan={round.plan}/>
     </section>
+    children()
     <MeetingDoor round={round}/>
   </main>
 }

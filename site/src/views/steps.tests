@@ -1,5 +1,5 @@
 // Steps that several screens' tests take.
-import test_tabs { BrowserTab, css, open_tab }
+import test_tabs { BrowserTab, TestFile, css, open_tab }
 import ../rules/helpers { finished, small_plan, span }
 import ../rules/round { Label, Plan }
 import ../rules/spans { Span }
@@ -110,4 +110,22 @@ pub fn example_disputes() -> BrowserTab {
 pub fn settle_as(tab: BrowserTab, dispute: Str, choice: Str) {
   tab.click(dispute)
   tab.click(css(".choice", showing: choice))
+}
+
+pub fn opened_in(browser: Str, text: Str) -> BrowserTab {
+  tab = open_tab("/", browser: browser)
+  open_file(tab, text)
+  tab
+}
+
+pub fn save_by(tab: BrowserTab, button: Str) -> TestFile {
+  tab.click(button)
+  tab.downloads().last() else panic("nothing was downloaded")
+}
+
+// Each person on the screen between turns, as in "Ann 1 of 3 finished".
+pub fn progress(tab: BrowserTab) -> List<Text> {
+  counts = tab.texts(css(".person small"))
+  names = tab.texts(css(".person strong"))
+  List.filled_by(names.size, at => "{names[at]} {counts[at]}")
 }

@@ -14,7 +14,7 @@ const commands: List<Command<TurnKey>> = [
   Command { id: :finish, label: "Finish the passage", keys: "mod+enter" },
 ]
 
-pub view Turn(plan: Plan, name: Str, sheets: [Sheet], on.save: (Size, Sheet), on.leave) {
+pub view Turn(plan: Plan, name: Str, sheets: [Sheet], on.save: (Size, Sheet), on.hand_in, on.leave) {
   var passage: Size = sheets.find_where(sheet => not sheet.is_finished) else 0
   live sheet = sheets[@passage]
   live text = plan.words_in(@passage)
@@ -72,9 +72,12 @@ pub view Turn(plan: Plan, name: Str, sheets: [Sheet], on.save: (Size, Sheet), on
           }
         </p>
       </hgroup>
-      <button class="end" class.primary={@is_done} on.click={on.leave()}>
-        <Icon name={icons.eye_off}/>"End my turn"
-      </button>
+      <div class="row end">
+        <button on.click={on.hand_in()}><Icon name={icons.download}/>"Save my marks"</button>
+        <button class.primary={@is_done} on.click={on.leave()}>
+          <Icon name={icons.eye_off}/>"End my turn"
+        </button>
+      </div>
     </header>
     <div class="with-aside">
       <section class="paper stack">

@@ -1,0 +1,1 @@
+ol { margin: 0; }

@@ -1,0 +1,29 @@
+// Marking on separate devices: the files that go out and come back, and what to do with them.
+import browser
+import icons { Icon }
+import ../rules/study { Study }
+import ../rules/study_file
+
+pub fn save_blank_copy(study: Study) { download(study.blank_copy(), "blank copy") }
+
+pub fn save_marks(study: Study, person: Size) {
+  download(study.copy_for(person), study.round.plan.people[person])
+}
+
+fn download(saved: Study, whose: Str) {
+  Files.download(File([study_file.write(saved)], "{saved.round.plan.title} - {whose}.json"))
+}
+
+pub view Steps(on.hand_out) {
+  <section class="paper stack">
+    <h2>"Or mark on separate devices"</h2>
+    <ol class="muted">
+      <li>"Save a blank copy, and send it to everyone."</li>
+      <li>"Each person opens it on this page's first screen, and marks in their own turn."</li>
+      <li>"They choose “Save my marks” there, and send that file back."</li>
+    </ol>
+    <div class="row">
+      <button on.click={on.hand_out()}><Icon name={icons.download}/>"Save a blank copy"</button>
+    </div>
+  </section>
+}

@@ -35,9 +35,11 @@ pub fn Plan.fits(self, passage: Size, marked: [Span]) -> Bool {
   marked.all(span => span.to <= word_count and span.label < @labels.size)
 }
 
-pub fn Plan.has_person(self, name: Str) -> Bool {
-  @people.any(other => unicode.name_key(other) == unicode.name_key(name))
+pub fn Plan.find_person(self, name: Str) -> Size? {
+  @people.find_where(other => unicode.name_key(other) == unicode.name_key(name))
 }
+
+pub fn Plan.has_person(self, name: Str) -> Bool { @find_person(name) is not none }
 
 pub fn Plan.names(self, people: [Size]) -> Text {
   if people.is_empty() { "nobody" } else { people.map(person => @people[person]).join(", ") }
@@ -45,6 +47,8 @@ pub fn Plan.names(self, people: [Size]) -> Text {
 
 // One person's work on one passage. It can be finished with no marks, if there was nothing to mark.
 pub data Sheet { marks: Marks = Marks(), is_finished: Bool = false }
+
+pub fn Sheet.has_work(self) -> Bool { @is_finished or not @marks.spans.is_empty() }
 
 // A sheet's key is its person and its passage.
 pub type Round { pub readonly plan: Plan, sheets: Map<(Size, Size), Sheet> }
@@ -87,7 +91,7 @@ pub fn Round.sheets_of(self, person: Size) -> List<Sheet> {
 }
 
 pub fn Round.has_begun(self, person: Size) -> Bool {
-  @sheets_of(person).any(sheet => sheet != Sheet {})
+  @sheets_of(person).any(sheet => sheet.has_work())
 }
 
 pub fn Round.finished_count(self, person: Size) -> Int {

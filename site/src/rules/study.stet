@@ -2,6 +2,7 @@
 // and each says what it leaves alone.
 import json { Json }
 import ./agenda { Item, ItemId }
+import ./collecting { Answer, Arrival, Refusal }
 import ./minutes { Minutes, Ruling }
 import ./pairing
 import ./round { Plan, Round, Sheet }
@@ -83,6 +84,18 @@ pub fn Study.add_person(edit self, name: Str) {
   }
 
   if @minutes is none { @round.add_person(name) }
+}
+
+// Takes a file's work, and returns whose came in. If it fails, with a refusal or with a question to
+// answer before trying again, nothing is taken.
+pub fn Study.collect(edit self, file: Study, answers: [Answer]) -> List<Arrival> {
+  if @minutes is not none { fail Refusal.own_meeting }
+  if collecting.mismatch(@round.plan, file.round.plan) is some(refusal) { fail refusal }
+  if file.minutes is not none { fail Refusal.file_meeting }
+  var collected = copy @round
+  arrivals = collecting.take_all(edit collected, file.round, answers)
+  @round = collected
+  arrivals
 }
 
 // Whatever everyone marked alike is agreed from the start.

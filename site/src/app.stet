@@ -1,10 +1,12 @@
 import icons { Icon }
 import router
+import uploads
 import widgets/dialog
 import widgets/toasts
 import widgets/tooltips
 import ./rules/study { Study }
 import ./shelf
+import ./views/collector
 import ./views/handing
 import ./views/home { Home }
 import ./views/lobby { Lobby }
@@ -66,7 +68,16 @@ view StudyScreen(study: Study) {
   // This isn't saved, so whoever opens the page next doesn't land in someone else's turn.
   var turn: Size? = none
 
+  // This outlasts the screen between turns, since another tab may open the meeting mid-question.
+  live collection = collector.collection()
+
+  fn start_turn(person: Size) {
+    @collection.dismiss()
+    @turn = person
+  }
+
   if study.minutes is some(minutes) {
+    if @collection.was_overtaken { <collector.Report collection={@collection}/> }
     <Meeting round={study.round} minutes={minutes}/>
   } else if @turn is some(person) {
     <Turn
@@ -78,8 +89,13 @@ view StudyScreen(study: Study) {
       on.leave={@turn = none}
     />
   } else {
-    <Lobby round={study.round} on.turn={@turn = value}>
-      <handing.Steps on.hand_out={handing.save_blank_copy(study)}/>
-    </Lobby>
+    <uploads.DropZone on.files={@collection.add(value)}>
+      <Lobby round={study.round} on.turn={start_turn(value)}>
+        <handing.Steps on.hand_out={handing.save_blank_copy(study)} on.files={@collection.add(value)}>
+          <collector.Report collection={@collection}/>
+        </handing.Steps>
+      </Lobby>
+    </uploads.DropZone>
   }
+  <collector.Asking collection={@collection}/>
 }

@@ -2,6 +2,7 @@
 import router
 import storage
 import ./rules/agenda { ItemId }
+import ./rules/collecting { Answer, Arrival }
 import ./rules/minutes { Ruling }
 import ./rules/round { Sheet }
 import ./rules/stored { Entry, Shelf, Written }
@@ -34,6 +35,11 @@ pub fn add_person(name: Str) {
   change(study => if not study.round.plan.has_person(name) { study.add_person(name) })
 }
 
+// Returns none if another tab has deleted or damaged the open study.
+pub fn collect(file: Study, answers: [Answer]) -> List<Arrival>? {
+  change(study => study.collect(file, answers))
+}
+
 pub fn open_meeting() { change(study => study.open_meeting()) }
 
 pub fn settle(id: ItemId, ruling: Ruling) { change(study => study.settle(id, ruling)) }
@@ -44,8 +50,10 @@ pub fn set_note(about: ItemId?, note: Str) { change(study => study.set_note(abou
 
 // Changes the newest saved version of the open study, so that another tab's work is kept. It's
 // private, since a closure could replace the whole study, which Study's claims wouldn't see.
-fn change<E>(make_change: pure fn(edit Study) fails E) fails E {
-  id = @addressed?.id else return
+fn change<R: Owned, E>(make_change: pure fn(edit Study) -> R fails E) -> ignorable R? fails E {
+  id = try @addressed?.id
   latest = @last_written
-  @last_written = @saved.change(shelf => shelf.change(id, latest, make_change))
+  (written, outcome) = try @saved.change(shelf => shelf.change(id, latest, make_change))
+  @last_written = written
+  outcome
 }

@@ -50,13 +50,14 @@ pub fn Shelf.delete(edit self, id: Int) {
   @entries.retain(entry => entry.id != id)
 }
 
-// Does nothing, and returns none, if that study is damaged or gone.
-pub fn Shelf.change<E>(
+// Also returns what `make_change` did. It does nothing, and returns none, if that study is damaged
+// or gone.
+pub fn Shelf.change<R: Owned, E>(
   edit self,
   id: Int,
   latest: Written?,
-  make_change: pure fn(edit Study) fails E,
-) -> Written? fails E {
+  make_change: pure fn(edit Study) -> R fails E,
+) -> (Written, R)? fails E {
   claim @entries.size == old @entries.size
   claim every at, entry in old @entries {
     @entries[at].id == entry.id and (entry.id == id or identical(@entries[at], entry))
@@ -65,9 +66,9 @@ pub fn Shelf.change<E>(
   at = try @entries.find_where(entry => entry.id == id)
   :sound(found) = @entries[at].check(latest) else return none
   var changed = found
-  make_change(edit changed)
+  outcome = make_change(edit changed)
   @entries[at].study = json.encode_raw(changed)
-  Written { study: changed, text: @entries[at].text() }
+  (Written { study: changed, text: @entries[at].text() }, outcome)
 }
 
 pub Shelf is Json {

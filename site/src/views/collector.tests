@@ -1,0 +1,217 @@
+import test_tabs { BrowserTab, TestFile, css, open_tab }
+import ../rules/fixtures { saved_apostrophes, saved_turns }
+import ../rules/helpers { anns_work, bos_work, finished, span, study_of, trips_plan }
+import ../rules/round { Label, Plan, Sheet }
+import ./steps { mark_words, opened_file, opened_in, progress, save_by, take_turn }
+
+with test_tabs
+
+fn file_of(name: Str, plan: Plan, work: [List<Sheet>]) -> TestFile {
+  TestFile { name, body: study_file.write(study_of(plan, work)).into_bytes() }
+}
+
+// The first browser, where Ann has finished and Bo has this work.
+fn trips(bos: List<Sheet> = []) -> BrowserTab {
+  opened_file(study_file.write(study_of(trips_plan(), [anns_work(), bos])))
+}
+
+fn bos_file() -> TestFile { file_of("bo.json", trips_plan(), [[], bos_work()]) }
+
+fn drop_on(tab: BrowserTab, files: [TestFile]) {
+  for file in files { tab.add_file(file.name, "application/json", file.body) }
+  tab.drop_files(css(".drop-zone"), files.map(file => file.name[..]))
+}
+
+fn reported(tab: BrowserTab) -> List<Text> { tab.texts(css("#collected li")) }
+
+// Opens the meeting.
+fn agreement(tab: BrowserTab) -> Text {
+  for target in ["Open the meeting", "Show the marks"] { tab.click(target) }
+  tab.texts(css(".figure"))[0]
+}
+
+fn queued(tab: BrowserTab) -> List<Text> {
+  tab.click("Disputes")
+  tab.texts(css(".kind, .entry"))
+}
+
+test "Bo marks a blank copy in another browser, and his marks are collected once" {
+  set_time_limit(120s)
+  tab = trips()
+  second = opened_in("second", save_by(tab, "Save a blank copy").text())
+  second.click("Take Bo’s turn")
+  mark_words(second, "Kim", "Kim", "Person")
+  mark_words(second, "Paris", "Paris", "Place")
+  second.click("Finish passage")
+  mark_words(second, "Rome", "Rome", "Person")
+  second.click("Finish passage")
+  second.press("ctrl+enter")
+  file = save_by(second, "Save my marks")
+
+  tab.add_file(file.name, "application/json", file.body)
+  for _ in 0..2 { tab.type(css("input[type=file]"), file.name) }
+  expect reported(tab)
+    == ["Trips - Bo.json: Took Bo’s work on 3 passages.", "Trips - Bo.json: Nothing was new."]
+  expect tab.count(css("dialog, mark, .bar")) == 0
+  tab.reload()
+  expect agreement(tab) == "0.52"
+  expect queued(tab) == [
+    "Boundary quibbles 0/1",
+    "Kim Lee",
+    "Label clashes 0/1",
+    "Rome",
+    "Outright misses 0/1",
+    "Ana",
+    "Full agreements 1/1",
+  ]
+}
+
+fn join(tab: BrowserTab, name: Str) {
+  tab.type("Another person's name", name)
+  tab.press("enter")
+}
+
+test "newcomers join in the order of their files, if they have work" {
+  set_time_limit(120s)
+  second = opened_in("second", bos_file().text())
+  join(second, "Cy")
+  second.click("Take Cy’s turn")
+  mark_words(second, "Paris", "Paris", "Place")
+  second.click("Finish passage")
+  cys = save_by(second, "Save my marks")
+  expect progress(opened_in("alone", cys.text()))
+    == ["Ann 0 of 3 finished", "Bo 0 of 3 finished", "Cy 1 of 3 finished"]
+
+  tab = trips(bos: bos_work())
+  third = opened_in("third", save_by(tab, "Save a blank copy").text())
+  for name in ["Dee", "Eli"] { join(third, name) }
+  third.click("Take Dee’s turn")
+  mark_words(third, "Kim", "Lee", "Person")
+  drop_on(tab, [cys, save_by(third, "Save my marks")])
+  expect reported(tab) == [
+    "Trips - Cy.json: Took Cy’s work on 1 passage.",
+    "Trips - Dee.json: Took Dee’s work on 1 passage.",
+  ]
+  expect progress(tab) == ["Ann 3", "Bo 3", "Cy 1", "Dee 0"].map(each => "{each} of 3 finished")
+  for target in ["Take Dee’s turn", "I'm Dee"] { tab.click(target) }
+  expect tab.texts(css("mark")) == ["Kim Lee"]
+  tab.click("End my turn")
+  expect agreement(tab) == "0.44"
+  expect queued(tab) == [
+    "Boundary quibbles 0/0",
+    "Label clashes 0/1",
+    "Rome",
+    "Outright misses 0/2",
+    "Kim Lee",
+    "Ana",
+    "Full agreements 1/1",
+  ]
+}
+
+// Bo has since marked "Kim Lee" in place of "Kim", and finished the third passage.
+fn newer_file() -> TestFile {
+  file_of("newer.json", trips_plan(), [[], [anns_work()[0]] + bos_work()[1..]])
+}
+
+fn at_bos_question() -> BrowserTab {
+  tab = trips(bos: bos_work()[..2])
+  drop_on(tab, [newer_file()])
+  tab
+}
+
+test "where Bo's work differs, the page asks without showing it, and does as it's told" {
+  set_time_limit(120s)
+  (reply, report, done, score) = each(
+    ("Cancel", "Cancelled, so nothing was taken.", 2, "0.46"),
+    ("Keep what's here", "Took Bo’s work on 1 passage.", 3, "0.52"),
+    ("Use the file's", "Took Bo’s work on 2 passages.", 3, "0.70"),
+  )
+  tab = at_bos_question()
+  expect tab.texts(css("dialog h2, dialog li"))
+    == ["Which version of Bo’s work?", "Passage 1: finished here, finished in the file"]
+  expect tab.count(css("mark, .bar")) == 0 and not tab.screen().contains("Kim")
+  tab.click(reply)
+  expect reported(tab) == ["newer.json: {report}"]
+  expect progress(tab)[1] == "Bo {done} of 3 finished" and agreement(tab) == score
+}
+
+test "people are matched by name, whatever the file's title, order and capitals" {
+  tab = trips()
+  plan = Plan { ..trips_plan(), title: "Trips (copy)", people: ["BO", "Ann"] }
+  drop_on(tab, [file_of("copy.json", plan, [bos_work()])])
+  expect reported(tab) == ["copy.json: Took Bo’s work on 3 passages."]
+  expect progress(tab) == ["Ann 3 of 3 finished", "Bo 3 of 3 finished"]
+  expect tab.texts(css("h1")) == ["Trips"] and agreement(tab) == "0.52"
+}
+
+test "each refused file is named with its reason, adds nobody, and doesn't stop the rest" {
+  plan = Plan { ..trips_plan(), people: ["Zed", "Bo"] }
+  work = [anns_work()]
+  passages = plan.passages.map(passage => passage.replace("Rome", "Roma"))
+  labels: List<Label> = [plan.labels[0], Label { name: "Place", guideline: "Towns only." }]
+  var meeting = study_of(plan, work)
+  meeting.open_meeting()
+  tab = trips()
+  drop_on(tab, [
+    TestFile { name: "notes.txt", body: "Not JSON".bytes },
+    file_of("roma.json", Plan { ..plan, passages }, work),
+    file_of("order.json", Plan { ..plan, labels: plan.labels.reversed() }, work),
+    file_of("towns.json", Plan { ..plan, labels }, work),
+    TestFile { name: "open.json", body: study_file.write(meeting).into_bytes() },
+    file_of("long.json", plan, [[finished([span(0, 9)])]]),
+    TestFile { name: "photo.png", body: [0x89, 0xff] },
+    bos_file(),
+  ])
+  expect reported(tab) == [
+    "notes.txt: Refused. It isn't a study, or is too damaged to read.",
+    "roma.json: Refused. Its passages differ from this study's, or are in another order.",
+    "order.json: Refused. Its labels differ from this study's, or are in another order.",
+    "towns.json: Refused. Its guidelines differ from this study's.",
+    "open.json: Refused. Its meeting is open.",
+    "long.json: Refused. It's damaged. A mark doesn't fit its people, passages or labels.",
+    "photo.png: Refused. It isn't a study, or is too damaged to read.",
+    "bo.json: Took Bo’s work on 3 passages.",
+  ]
+  expect progress(tab) == ["Ann 3 of 3 finished", "Bo 3 of 3 finished"]
+  expect agreement(tab) == "0.52"
+}
+
+test "an old study's blank copy keeps l'Italie whole, and a copy of its setup is refused" {
+  set_time_limit(120s)
+
+  // This is the study that the old page saved, without Bo's work or the meeting.
+  tab = opened_file(saved_apostrophes.cut_text(",[[1,0]").0 + `]},"minutes":null}`)
+  second = opened_in("second", save_by(tab, "Save a blank copy").text())
+  take_turn(second, "Bo", "Place", [("l'Italie", "l'Italie")])
+  for target in ["Take Bo’s turn", "I'm Bo"] { second.click(target) }
+  bos = save_by(second, "Save my marks")
+  for target in ["This study", "Edit a copy of the setup", "Start taking turns", "Take Bo’s turn"] {
+    second.click(target)
+  }
+
+  drop_on(tab, [save_by(second, "Save my marks"), bos])
+  expect reported(tab) == [
+    "Saved with whole apostrophes (copy) - Bo.json: Refused. It splits words another way than this study does.",
+    "Saved with whole apostrophes - Bo.json: Took Bo’s work on 1 passage.",
+  ]
+  expect agreement(tab) == "0.57"
+}
+
+test "a whole study that was saved before this change can be collected" {
+  saved = study_file.read(saved_turns) else panic("it's sound")
+  tab = opened_file(study_file.write(saved.blank_copy()))
+  drop_on(tab, [TestFile { name: "old.json", body: saved_turns.bytes }])
+  counts = [("Ana", 4), ("Ben", 4), ("Cy", 3), ("Dee", 3), ("Eli", 3)]
+  expect reported(tab) == [
+    "old.json: "
+      + counts.map(((name, count)) => "Took {name}’s work on {count} passages.").join(" "),
+  ]
+}
+
+test "if another tab opens the meeting during a question, nothing is taken and the page says why" {
+  tab = at_bos_question()
+  expect agreement(open_tab("/?study=1")) == "0.46"
+  tab.click("Use the file's")
+  expect reported(tab) == ["newer.json: Refused. This study's meeting is open."]
+  expect tab.texts(css(".figure"))[0] == "0.46"
+}

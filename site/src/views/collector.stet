@@ -11,7 +11,6 @@ type Outcome =
   | refused(Refusal)
   | damaged(study_file.Damage)
   | not_a_study
-  | study_gone
 
 data Receipt { file_name: Text, outcome: Outcome }
 data Asked { file_name: Text, question: Question }
@@ -37,14 +36,17 @@ pub helper collection() {
     run while not @waiting.is_empty()
 
     while @waiting.first() is some(file) {
-      outcome = await collect(file)
-      @receipts.push(Receipt { file_name: Files.name(file), outcome })
-      Window.scroll_into_view("collected")
+      if await collect(file) is some(outcome) {
+        @receipts.push(Receipt { file_name: Files.name(file), outcome })
+        Window.scroll_into_view("collected")
+      }
+
       _ = @waiting.remove(0)
     }
   }
 
-  fn collect(file: File) -> Outcome {
+  // Returns none if the study has been deleted or damaged, which the page then says in its place.
+  fn collect(file: File) -> Outcome? {
     text = await Files.read_text(file) else return :not_a_study
     found = match study_file.check(text) {
       :sound(study) => study
@@ -68,7 +70,7 @@ pub helper collection() {
         }
       }
 
-      return :taken(arrivals else return :study_gone)
+      return :taken(try arrivals)
     }
   }
 
@@ -138,6 +140,5 @@ fn describe(outcome: Outcome) -> Text {
     :refused(refusal) => "Refused. {refusal.reason}"
     :damaged(damage) => "Refused. It's damaged. {damage.reason}"
     :not_a_study => "Refused. It isn't a study, or is too damaged to read."
-    :study_gone => "Refused. This study has been deleted or damaged."
   }
 }

@@ -3,6 +3,7 @@ import ../rules/fixtures { saved_apostrophes, saved_turns }
 import ../rules/helpers { anns_work, bos_work, finished, span, study_of, trips_plan }
 import ../rules/round { Label, Plan, Sheet }
 import ./steps { mark_words, opened_file, opened_in, progress, save_by, take_turn }
+import ../rules/study { Study }
 
 with test_tabs
 
@@ -214,4 +215,96 @@ test "if another tab opens the meeting during a question, nothing is taken and t
   tab.click("Use the file's")
   expect reported(tab) == ["newer.json: Refused. This study's meeting is open."]
   expect tab.texts(css(".figure"))[0] == "0.46"
+}
+
+test "an answer goes by the newest saved study, even in a tab that hasn't heard of the change" {
+  var meeting = study_of(trips_plan(), [anns_work(), bos_work()[..2]])
+  meeting.open_meeting()
+  (entries, reason) = each(
+    (
+      "\{\"id\":1,\"study\":{study_file.write(meeting)}\}",
+      "newer.json: Refused. This study's meeting is open.",
+    ),
+    (Text(""), "That study isn't saved in this browser."),
+  )
+  saved = "\{\"entries\":[{entries}],\"last_id\":1\}"
+  tab = at_bos_question()
+  tab.store(:unsent, "studies", saved, is_heard: false)
+  tab.click("Use the file's")
+  expect tab.stored(:unsent, "studies") == saved
+  expect tab.texts(css("#collected li, .alert")) == [reason]
+}
+
+test "work that's done in another tab during a question isn't replaced without asking again" {
+  set_time_limit(120s)
+  tab = at_bos_question()
+  bo = open_tab("/?study=1")
+  for target in ["Take Bo’s turn", "I'm Bo"] { bo.click(target) }
+  mark_words(bo, "here", "here", "Place")
+  tab.click("Use the file's")
+  expect tab.texts(css("dialog li")) == [
+    "Passage 1: finished here, finished in the file",
+    "Passage 3: unfinished here, finished in the file",
+  ]
+  tab.click("Keep what's here")
+  expect reported(tab) == ["newer.json: Nothing was new."] and bo.texts(css("mark")) == ["here"]
+}
+
+test "each person has one question, and cancelling the last takes nothing from that file alone" {
+  tab = trips(bos: bos_work()[..1])
+  plan = Plan { ..trips_plan(), people: ["Cy", "Ann", "Bo"] }
+  swapped = file_of("swapped.json", plan, [bos_work(), bos_work(), anns_work()])
+  drop_on(tab, [swapped, bos_file()])
+  expect tab.is_visible("Which version of Ann’s work?") and tab.count(css("dialog li")) == 2
+  tab.click("Use the file's")
+  expect tab.is_visible("Which version of Bo’s work?") and tab.count(css("dialog li")) == 1
+  tab.press("escape")
+  expect reported(tab)
+    == ["swapped.json: Cancelled, so nothing was taken.", "bo.json: Took Bo’s work on 2 passages."]
+  expect progress(tab).size == 2 and agreement(tab) == "0.52"
+}
+
+test "a double click answers just one person's question" {
+  tab = trips(bos: bos_work()[..1])
+  drop_on(tab, [file_of("swapped.json", trips_plan(), [bos_work()[..1], anns_work()])])
+  tab.double_click("Use the file's")
+  expect tab.is_visible("Which version of Bo’s work?")
+}
+
+test "leaving a study during a question collects nothing, there or in the next study" {
+  tab = opened_file(study_file.write(Study(trips_plan())))
+  tab.click("Coding Agreement Meeting")
+  steps.open_file(tab, study_file.write(study_of(trips_plan(), [anns_work(), bos_work()[..2]])))
+  before = tab.stored(:unsent, "studies")
+  drop_on(tab, [newer_file(), bos_file()])
+  for _ in 0..2 { tab.back() }
+  expect progress(tab) == ["Ann 0 of 3 finished", "Bo 0 of 3 finished"]
+  expect tab.count(css("dialog, #collected")) == 0 and tab.stored(:unsent, "studies") == before
+}
+
+test "the report stays in sight until it's dismissed or the screen is left" {
+  set_time_limit(120s)
+  tab = trips()
+  tab.resize(390, 600)
+  drop_on(tab, [bos_file()])
+  tab.set_frame_rate(1)
+  test_tabs.wait(1m)
+  box = tab.bounding_box(css("#collected"))
+  expect 0.0 <= box.y and box.y + box.height <= 600.0
+  expect not tab.overflows_horizontally(css("html"))
+  routes: List<List<Text>> = [
+    ["Dismiss the report"],
+    ["Take Bo’s turn", "I'm Bo", "End my turn"],
+    ["Coding Agreement Meeting", "Trips"],
+    ["Open the meeting", "Show the marks"],
+  ]
+  for target in routes[each(0..4)] { tab.click(target) }
+  expect reported(tab).is_empty()
+}
+
+test "marks that were collected but couldn't be saved get the lasting warning" {
+  tab = trips()
+  tab.set_storage_full(true)
+  drop_on(tab, [bos_file()])
+  expect progress(tab)[1] == "Bo 3 of 3 finished" and tab.is_visible(css("#unsaved"))
 }

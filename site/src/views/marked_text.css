@@ -1,4 +1,4 @@
-.marked { line-height: 2.5; }
+.marked { --flag-height: 0.8rem; container-type: inline-size; isolation: isolate; line-height: 2.5; }
 
 mark {
   position: relative;
@@ -9,17 +9,30 @@ mark {
   color: inherit;
 }
 
-/* The name takes no room in the line, so the words stay put while they're being marked. */
-mark::before {
-  content: attr(data-label);
+/* A line has room for one row of names. This makes it taller where they reach higher. */
+mark::before { content: ""; vertical-align: max(var(--top) - var(--flag-height), 0px); }
+
+/* The name takes no room along the line, so the words stay put while they're being marked. */
+.pole {
   position: absolute;
-  top: -1.15em;
+  top: calc(-1 * var(--lift));
   inset-inline-start: 0;
-  max-width: 10em;
-  overflow: hidden;
+  width: 1px;
+  height: var(--lift);
+  background: var(--ink);
+}
+
+.flag {
+  position: absolute;
+  z-index: 1;
+  bottom: 100%;
+  inset-inline-start: calc(-1 * var(--pull));
+  width: max-content;
+  max-width: 100cqi;
   background: var(--card);
   color: var(--ink);
-  font: 700 0.68rem / 1.15 var(--font-sans);
-  text-overflow: ellipsis;
-  white-space: nowrap;
+  font: 700 0.68rem / var(--flag-height) var(--font-sans);
+  white-space: normal;
 }
+
+.flag::before { content: attr(data-name); }

@@ -91,7 +91,10 @@ view StudyScreen(study: Study) {
   } else {
     <uploads.DropZone on.files={@collection.add(value)}>
       <Lobby round={study.round} on.turn={start_turn(value)}>
-        <handing.Steps on.hand_out={handing.save_blank_copy(study)} on.files={@collection.add(value)}>
+        <handing.Steps
+          on.hand_out={handing.save_blank_copy(study)}
+          on.files={@collection.add(value)}
+        >
           <collector.Report collection={@collection}/>
         </handing.Steps>
       </Lobby>

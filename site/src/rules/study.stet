@@ -49,7 +49,9 @@ pub fn Study.copy_for(self, owner: Size) -> Study {
   }
 
   claim every person: Size {
-    every passage: Size { person == owner or result.round.sheet(person, passage) == Sheet {} }
+    every passage: Size {
+      person == owner or result.round.sheet(person, passage) == Sheet {}
+    }
   }
 
   var own = @blank_copy()

@@ -1,4 +1,13 @@
-.marked { --flag-height: 0.8rem; container-type: inline-size; isolation: isolate; line-height: 2.5; }
+.marked {
+  --flag-height: 0.8rem;
+  /* A mark gets its own if its name has to move. */
+  --pull: 0px;
+  --lift: 0px;
+  --top: 0px;
+  container-type: inline-size;
+  isolation: isolate;
+  line-height: 2.5;
+}
 
 mark {
   position: relative;

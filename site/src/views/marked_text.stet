@@ -21,46 +21,18 @@ fn runs_of(word_count: Size, marked: [Span]) -> List<Run> {
   runs
 }
 
+// Draw it inside a `ClearNames`.
 pub view MarkedText(
   text: [Word],
   marked: [Span],
   labels: [Label],
   word: view(Size) = view(at) { {text[at].text} },
 ) {
-  live runs = runs_of(text.size, marked)
-  var paragraph: HTMLElement? = none
-  var width = 0.0
-
-  // A place's key is its run's first word.
-  var places = Map<Size, Place>()
-
-  fn watch(element: HTMLElement) {
-    @paragraph = element
-    ResizeObserver(_ => @width = element.get_bounding_client_rect().width).observe(element)
-  }
-
-  task place_names {
-    restart on @runs, @width
-
-    await next_draw()
-    found = measured_places(@paragraph else return)
-    @places.clear()
-    for at, run in @runs.filter(run => run.label is not none) { @places[run.from] = found[at] }
-  }
-
-  <p class="passage marked" dir="auto" on.mount={watch(element)}>
-    for run in @runs {
+  <p class="passage marked" dir="auto">
+    for run in runs_of(text.size, marked) {
       {text[run.from].before}
       if run.label is some(label) {
-        place = @places.get(run.from) else Place {}
-        <mark
-          class="hued"
-          style.--hue={hue_of(label)}
-          style.--pull="{place.pull}px"
-          style.--lift="{place.lift}px"
-          style.--top="{place.top}px"
-          data-label={labels[label].name}
-        >
+        <mark class="hued" style.--hue={hue_of(label)} data-label={labels[label].name}>
           <span class="pole"><span class="flag" data-name={labels[label].name}></span></span>
           <Inside text={text} run={run} word={word}/>
         </mark>
@@ -72,25 +44,61 @@ pub view MarkedText(
   </p>
 }
 
-// Only the browser knows where the lines break. A pole's foot stays at the start of its highlight,
-// wherever its flag has been put.
-fn measured_places(paragraph: HTMLElement) -> List<Place> {
-  whole = paragraph.get_bounding_client_rect()
-  is_right_to_left = paragraph.matches(":dir(rtl)")
-  measured = paragraph.query_selector_all(".pole").map(pole => {
-    foot = pole.get_bounding_client_rect()
-    name = (pole.first_element_child else panic("a pole has a flag")).get_bounding_client_rect()
-    start = if is_right_to_left { whole.right - foot.right } else { foot.left - whole.left }
-    Flag { line: foot.bottom, start, width: name.width, height: name.height }
-  })
-
-  flags.place(measured, whole.width)
-}
-
 // A run without the punctuation at its two ends.
 view Inside(text: [Word], run: Run, word: view(Size)) {
   for at in run.from..run.to {
     if at > run.from { "{text[at - 1].after}{text[at].before}" }
     word(at)
   }
+}
+
+// The height of a name on one line, in pixels, at the usual size of text.
+const row_height = 12.8
+
+// Places the names in all the passages inside it, whenever their marks or their width change.
+pub view ClearNames(children: view()) {
+  <div on.mount={watch(element)}>
+    <div class="ruler"></div>
+    children()
+  </div>
+}
+
+// The ruler has no height, so it isn't resized when names are lifted.
+fn watch(around: HTMLElement) {
+  ResizeObserver(_ => place_names(around)).observe(part_of(around, ".ruler"))
+  MutationObserver(_ => place_names(around))
+    .observe(around, subtree: true, child_list: true, attribute_filter: ["data-name"])
+}
+
+// All are measured before any is moved, or the browser would lay the page out for each passage.
+fn place_names(around: HTMLElement) {
+  placed = around.query_selector_all("p.marked").flat_map(passage => measured_places(passage))
+  for (mark, place) in placed {
+    // Most names need no move, and restyling each of them would slow a long page.
+    is_moved = place.pull > 0.0 or place.top > row_height + 1.0
+    mark.style.set_property("--pull", if is_moved { "{place.pull}px" } else { "" })
+    mark.style.set_property("--lift", if is_moved { "{place.lift}px" } else { "" })
+    mark.style.set_property("--top", if is_moved { "{place.top}px" } else { "" })
+  }
+}
+
+// Only the browser knows where the lines break. A pole's foot stays at the start of its highlight,
+// wherever its flag has been put.
+fn measured_places(passage: Element) -> List<(HTMLElement, Place)> {
+  whole = passage.get_bounding_client_rect()
+  is_right_to_left = passage.matches(":dir(rtl)")
+  marks = passage.query_selector_all("mark")
+  measured = marks.map(mark => {
+    foot = part_of(mark, ".pole").get_bounding_client_rect()
+    name = part_of(mark, ".flag").get_bounding_client_rect()
+    start = if is_right_to_left { whole.right - foot.right } else { foot.left - whole.left }
+    Flag { line: foot.bottom, start, width: name.width, height: name.height }
+  })
+
+  places = flags.place(measured, whole.width)
+  List.filled_by(marks.size, at => (marks[at], places[at]))
+}
+
+fn part_of(whole: Element, selector: Str) -> Element {
+  whole.query_selector(selector) else panic("its parts are drawn with it")
 }

@@ -7,7 +7,7 @@ import ../rules/selection { Selection }
 import ../rules/spans { Marks, Span }
 import ../rules/words { Word }
 import ./labels { hue_of }
-import ./marked_text { MarkedText }
+import ./marked_text { ClearNames, MarkedText }
 
 pub type MarkerKey = move(Int) | extend(Int) | label(Size) | erase | deselect
 
@@ -117,20 +117,22 @@ pub view Marker(
 
   <div class="marker" tabindex="-1" on.keydown={press_key(event)}>
     <div id="marker" role="application" aria-label="Words to mark" tabindex="0" autofocus>
-      <MarkedText text={text} marked={marks.spans} labels={labels}>
-        view word(at) {
-          <span
-            id="word-{at}"
-            class="word"
-            class.selected={@area?.covers(at) else false}
-            on.pointerdown={if event.button == 0 and not event.touch { press(at, event.shift) }}
-            on.pointerenter={drag_to(at)}
-            on.pointerup={if event.touch { tap(at) }}
-          >
-            {text[at].text}
-          </span>
-        }
-      </MarkedText>
+      <ClearNames>
+        <MarkedText text={text} marked={marks.spans} labels={labels}>
+          view word(at) {
+            <span
+              id="word-{at}"
+              class="word"
+              class.selected={@area?.covers(at) else false}
+              on.pointerdown={if event.button == 0 and not event.touch { press(at, event.shift) }}
+              on.pointerenter={drag_to(at)}
+              on.pointerup={if event.touch { tap(at) }}
+            >
+              {text[at].text}
+            </span>
+          }
+        </MarkedText>
+      </ClearNames>
     </div>
     <Pens
       text={text}

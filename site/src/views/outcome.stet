@@ -8,7 +8,7 @@ import ../rules/report
 import ../rules/round { Plan, Round }
 import ../shelf
 import ./labels { LabelChip }
-import ./marked_text { MarkedText }
+import ./marked_text { ClearNames, MarkedText }
 import ./setup
 
 pub view Outcome(round: Round, minutes: Minutes, items: [Item], on.discuss: List<Item>) {
@@ -43,7 +43,9 @@ pub view Outcome(round: Round, minutes: Minutes, items: [Item], on.discuss: List
     </div>
   </section>
   <div class="outcome">
-    <AgreedLabels round={round} minutes={minutes} items={items} on.discuss={on.discuss(value)}/>
+    <ClearNames>
+      <AgreedLabels round={round} minutes={minutes} items={items} on.discuss={on.discuss(value)}/>
+    </ClearNames>
     <Notes plan={round.plan} minutes={minutes} items={items}/>
   </div>
 }

@@ -14,7 +14,14 @@ const commands: List<Command<TurnKey>> = [
   Command { id: :finish, label: "Finish the passage", keys: "mod+enter" },
 ]
 
-pub view Turn(plan: Plan, name: Str, sheets: [Sheet], on.save: (Size, Sheet), on.hand_in, on.leave) {
+pub view Turn(
+  plan: Plan,
+  name: Str,
+  sheets: [Sheet],
+  on.save: (Size, Sheet),
+  on.hand_in,
+  on.leave,
+) {
   var passage: Size = sheets.find_where(sheet => not sheet.is_finished) else 0
   live sheet = sheets[@passage]
   live text = plan.words_in(@passage)

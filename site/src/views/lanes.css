@@ -13,6 +13,8 @@
    to be inline, or a phrase that runs against the passage's direction would be laid out backwards. */
 .unbroken { white-space: pre; }
 .piece { position: relative; }
+/* Punctuation is drawn back across the room that its word was given. The bars stay as they are. */
+.pulled { position: relative; }
 .aside { color: var(--muted-foreground); }
 
 .bar.faded {

@@ -18,19 +18,31 @@ pub view Lanes(plan: Plan, passage: Size, readings: [Reading], focus: Span? = no
   live from = max(@area.from - words_of_context, 0)
   live to = min(@area.to + words_of_context, @text.size)
   live short_names = initials.of_all(plan.people)
+  live flow = flow_of(@text[@from..@to])
 
   <p class="passage lanes" dir="auto" style.--lanes={readings.size}>
     if @from > 0 { "… " }
     for run in unbroken_runs(@text, @from, @to) {
-      <Unbroken text={@text} run={run}>
-        view piece(shown, word, is_gap) {
+      <Unbroken
+        text={@text}
+        run={run}
+        ends_in_room={@flow.ends_in_room(run.from - @from, run.to - @from)}
+      >
+        view piece(shown, word, is_gap, follows_room) {
           if not shown.is_empty() {
             bars = bars_at(readings, @short_names, word, is_gap)
             room = room_for(bars, shown)
+            pull = if follows_room and not shown.is_blank() {
+              room_for(bars_at(readings, @short_names, word, false), @text[word].text)
+            } else {
+              0.0
+            }
             <span class="piece" class.aside={not @area.covers(word)}>
               // Padding on the piece itself would follow its bars past a change of direction.
               if room > 0.0 {
                 <span style.padding-inline-end="{room}em">{shown}</span>
+              } else if pull > 0.0 {
+                <span class="pulled" style.inset-inline-start="{-pull}em">{shown}</span>
               } else {
                 {shown}
               }
@@ -65,18 +77,47 @@ fn unbroken_runs(text: [Word], from: Size, to: Size) -> List<Run> {
 
 fn is_number(word: Word) -> Bool { unicode.trim_where(word.text, unicode.is_digit).is_empty() }
 
+// Which way a passage runs, and which of its words run the other way. A word that has no letters
+// goes with the one before it.
+data Flow { is_right_to_left: Bool, is_against: List<Bool> }
+
+fn flow_of(shown: [Word]) -> Flow {
+  directions = shown.map(word => is_right_to_left(word))
+  overall = directions.filter_map(each => each).first() else false
+  var is_against = List<Bool>(), latest = overall
+  for direction in directions {
+    latest = direction else latest
+    is_against.push(latest != overall)
+  }
+
+  Flow { is_right_to_left: overall, is_against }
+}
+
+fn is_right_to_left(word: Word) -> Bool? {
+  letter = try word.text.chars.list().first_where(each => unicode.is_letter(each))
+  unicode.script(letter) is :arabic | :hebrew | :syriac | :thaana | :nko | :adlam
+}
+
+// Room is added on the side where the passage goes on, so it comes before the punctuation that ends
+// these words, unless they're in a phrase that runs the other way.
+fn Flow.ends_in_room(self, from: Size, to: Size) -> Bool {
+  if to - from > 1 and @is_right_to_left { return false }
+  not @is_against[to - 1] or (@is_against.get(to - 2) != true and @is_against.get(to) != true)
+}
+
 // Punctuation has its own pieces, since a change of direction can part it from its word. `piece` is
-// given a text, a word, and whether the text is in the gap after that word.
-view Unbroken(text: [Word], run: Run, piece: view(Str, Int, Bool)) {
+// given a text, a word, whether the text is in the gap after that word, and whether any room that
+// the word was given lies between them.
+view Unbroken(text: [Word], run: Run, ends_in_room: Bool, piece: view(Str, Int, Bool, Bool)) {
   <span class="unbroken">
-    piece(text[run.from].before, run.from - 1, true)
+    piece(text[run.from].before, run.from - 1, true, false)
     <span dir={if run.to - run.from > 1 { "ltr" }}>
       for at in run.from..run.to {
-        if at > run.from { piece(text[at - 1].after, at - 1, true) }
-        piece(text[at].text, at, false)
+        if at > run.from { piece(text[at - 1].after, at - 1, true, true) }
+        piece(text[at].text, at, false, false)
       }
     </span>
-    piece(text[run.to - 1].after, run.to - 1, true)
+    piece(text[run.to - 1].after, run.to - 1, true, ends_in_room)
   </span>
   <wbr/>
 }

@@ -145,3 +145,33 @@ test "whatever the names and the words, each marked word has a whole tag that th
     expect bars.size == 36 and bars.all(bar => bars.count(other => other.overlaps(bar)) == 1)
   }
 }
+
+test "above five people's bars, punctuation touches its short word, whichever way they run" {
+  set_time_limit(120s)
+  (passage, short, stop) = each(
+    ("Nobody asked what I did. My shift ran on", "did", "."),
+    ("Nobody asked what (I) did today at all", "I", ")"),
+    ("She left on 2027-01/08 for a while", "01", "/"),
+    ("הוא שאל אותי מה, ואז הלך משם", "מה", ","),
+    ("הוא שאל אותי it, ואז הלך משם", "it", ","),
+    ("הוא שאל what I did. My ואז הלך", "did", "."),
+  )
+  count = words.split(passage, words.for_new_studies).size
+  tab = meeting_of(steps.staff, steps.themes, passage, List.filled_by(5, at => [
+    span(0, count, 7 + at),
+  ]))
+  for target in ["Disputes", "Mark it another way"] { tab.click(target) }
+  natural = tab.bounding_box(steps.word(short)).width
+  tab.click("Cancel")
+  for part in ["Disputes", "Marks"] {
+    tab.click(part)
+    room = tab.bounding_box(css(".piece", text: short))
+    pulled = css(".pulled", text: stop)
+    box = tab.bounding_box(if tab.count(pulled) > 0 { pulled } else { css(".piece", text: stop) })
+
+    // The word is at the start of its room, which is the right in a Hebrew passage.
+    left = if passage.starts_with("הוא") { room.x + room.width - natural } else { room.x }
+    expect room.width > natural + 5.0
+    expect min((box.x - (left + natural)).abs(), (box.x + box.width - left).abs()) < 1.0
+  }
+}

@@ -10,6 +10,7 @@ h2 { outline: none; scroll-margin-top: 2rem; }
   padding: 0.8rem 0.9rem;
   border: 1px solid var(--input);
   border-radius: 0.6rem;
+  scroll-margin-bottom: 0.75rem;
   text-align: start;
   white-space: normal;
   overflow-wrap: anywhere;

@@ -8,7 +8,7 @@ import ../rules/round { Plan, Round }
 import ../rules/spans { Marks, Span }
 import ../shelf
 import ./labels { LabelChip }
-import ./lanes { Lanes, LanesKey }
+import ./lanes { Excerpt, LanesKey }
 import ./marker { Marker }
 
 table question_for(kind: Kind) -> Str {
@@ -37,19 +37,26 @@ pub view Dispute(round: Round, minutes: Minutes, item: Item) {
   live plan = round.plan
   live passage = item.id.passage
 
+  // Beside the queue, the disputed words and the first row of choices are in sight together.
+  task show_words {
+    if not Window.matches_media("(width > 52rem)") { return }
+    Window.scroll_into_view("choice-0")
+    lanes.scroll_to_focus(item.extent())
+  }
+
   <header class="row spread">
     <h2 id="dispute-title" tabindex="-1">{question_for(item.kind)}</h2>
     <span class="muted">"{item.kind.title} in passage {@passage + 1}"</span>
   </header>
-  <Lanes
+  <Excerpt
     plan={@plan}
     passage={@passage}
     readings={round.readings(@passage, round.everyone())}
     focus={item.extent()}
   />
-  <LanesKey plan={@plan}/>
-  if not item.crossing.is_empty() { <Crossing plan={@plan} item={item}/> }
   <Choices plan={@plan} minutes={minutes} item={item}/>
+  if not item.crossing.is_empty() { <Crossing plan={@plan} item={item}/> }
+  <LanesKey plan={@plan}/>
   <div class="row">
     <button class="small" on.click={@is_marking = true}>
       <Icon name={icons.highlighter}/>"Mark it another way"
@@ -93,9 +100,10 @@ view Choices(plan: Plan, minutes: Minutes, item: Item) {
   live current: Ruling? = minutes.rulings.get(item.id)
 
   <div class="choices" role="group" aria-label="Settle it">
-    for choice in choices_for(plan, item, @current) {
+    for at, choice in choices_for(plan, item, @current) {
       obstacle = minutes.obstacle(item.id, choice.ruling)
       <button
+        id="choice-{at}"
         class="plain choice"
         aria-pressed={@current == choice.ruling}
         disabled={obstacle is not none}

@@ -1,4 +1,4 @@
-import test_tabs { css, open_tab }
+import test_tabs { BrowserTab, css, open_tab }
 import ../rules/helpers { finished, small_plan, span }
 import ../rules/round
 import ../rules/study { Study }
@@ -127,4 +127,62 @@ test "someone who marked part of a disputed name isn't said to have left it unma
   expect tab.texts(css(".choice:last-child > *")) == ["No span of its own", "Cy"]
   expect tab.is_visible("Boundary quibble in passage 1")
   expect tab.is_visible("Cy has “Mellon” as Red. That has its own place in the queue.")
+}
+
+// Each person marks about a third of 300 words. They dispute the 15 from `from`, each in their own
+// way.
+fn long_meeting(sentence: Str, people: Size, from: Size) -> BrowserTab {
+  vocabulary = sentence.words().list()
+  passage = List
+    .filled_by(300, at => if at == from {
+      Text("Disputed")
+    } else {
+      Text(vocabulary[at % vocabulary.size])
+    })
+    .join(" ")
+  marked = List.filled_by(people, person => {
+    elsewhere =
+      List.filled_by(10, at => span(at * 30 + person % 3, at * 30 + 9, (at + person) % 12))
+    elsewhere.filter(other => not other.overlaps(span(from, from + 15)))
+      + [span(from + person % 2, from + 15 - person / 3, person)]
+  })
+
+  names = steps.staff + ["Tom", "Una", "Vic"]
+  tab = steps.meeting_of(names[..people], steps.themes, passage, marked)
+  tab.resize(1280, 800)
+  tab
+}
+
+fn expect_words_and_choices_in_sight(tab: BrowserTab) {
+  excerpt = tab.bounding_box(css(".excerpt"))
+  for box in tab.bounding_boxes(css(".piece:not(.aside), .bar:not(.faded)")) {
+    expect max(excerpt.y, 0.0) <= box.y and box.y + box.height <= excerpt.y + excerpt.height
+  }
+
+  choice = tab.bounding_box(css(".choice:first-child"))
+  expect excerpt.y + excerpt.height <= choice.y and choice.y + choice.height <= 800.0
+}
+
+const everyday = "I said what I did. My manager never asked how the night shift went, and we were short of staff again."
+
+test "on a laptop, a long dispute's words and first choices are in sight with the page unscrolled" {
+  set_time_limit(120s)
+  from = each(140, 143, 147)
+  tab = long_meeting(everyday, 5, from)
+  for target in ["Disputes", css(".entry", showing: "Disputed")] { tab.click(target) }
+  expect_words_and_choices_in_sight(tab)
+  expect tab.bounding_box(css(".top-bar")).y == 0.0
+}
+
+test "with longer words or more people, they're in sight however the dispute is reached" {
+  set_time_limit(120s)
+  (sentence, people) =
+    each(("Unfortunately management repeatedly overlooked understaffing", 5), (everyday, 8))
+  tab = long_meeting(sentence, people, 143)
+  for target in ["Outcome", css("article button.link")] { tab.click(target) }
+  expect_words_and_choices_in_sight(tab)
+  for target in [css(".entry", showing: "Disputed"), "Next dispute"] {
+    tab.click(target)
+    expect_words_and_choices_in_sight(tab)
+  }
 }

@@ -1,12 +1,32 @@
 .lanes, .key { --tag-font: ui-monospace, Menlo, Consolas, monospace; }
 
-.lanes {
-  overflow-x: clip;
+.lanes, .excerpt {
   --lane-height: 0.875rem;
   --lanes-height: calc(var(--lanes) * var(--lane-height));
+}
+
+.lanes {
+  overflow-x: clip;
   line-height: calc(1.9em + var(--lanes-height));
   /* A line's spare height is shared above and below it, but the lanes are all below. */
   margin-block: calc(var(--lanes-height) / -2) calc(var(--lanes-height) / 2);
+}
+
+@media screen and (width > 52rem) {
+  /* It has three lines, or what the window can spare from the headings and a row of choices. */
+  .excerpt {
+    max-height: max(3 * (2.8rem + var(--lanes-height)), 100dvh - 32rem);
+    overflow-y: auto;
+    /* An edge is shaded while there are more lines beyond it. */
+    background:
+      linear-gradient(var(--card) 0 0) top / 100% 6px no-repeat local,
+      linear-gradient(var(--card) 0 0) bottom / 100% 6px no-repeat local,
+      linear-gradient(var(--border), transparent) top / 100% 6px no-repeat,
+      linear-gradient(transparent, var(--border)) bottom / 100% 6px no-repeat;
+  }
+
+  /* A word that's scrolled to brings its bars, and the next line if that fits. */
+  .excerpt .piece { scroll-margin-block: 0.4em calc(2.3em + 2 * var(--lanes-height)); }
 }
 
 /* If a line broke between a word and its bars, they would be drawn under the wrong words. This has

@@ -37,7 +37,13 @@ pub view Lanes(plan: Plan, passage: Size, readings: [Reading], focus: Span? = no
             } else {
               0.0
             }
-            <span class="piece" class.aside={not @area.covers(word)}>
+            is_edge =
+              focus is not none and not is_gap and (word == @area.from or word == @area.to - 1)
+            <span
+              id={if is_edge { "focus-{word}" }}
+              class="piece"
+              class.aside={not @area.covers(word)}
+            >
               // Padding on the piece itself would follow its bars past a change of direction.
               if room > 0.0 {
                 <span style.padding-inline-end="{room}em">{shown}</span>
@@ -54,6 +60,19 @@ pub view Lanes(plan: Plan, passage: Size, readings: [Reading], focus: Span? = no
     }
     if @to < @text.size { "…" }
   </p>
+}
+
+// The words around a dispute. On a wide screen they scroll in a box of a few lines, to leave room
+// for what's below.
+pub view Excerpt(plan: Plan, passage: Size, readings: [Reading], focus: Span) {
+  <div class="excerpt" style.--lanes={readings.size}>
+    <Lanes plan={plan} passage={passage} readings={readings} focus={focus}/>
+  </div>
+}
+
+// If not all of the words fit, the first ones are shown.
+pub fn scroll_to_focus(focus: Span) {
+  for word in [focus.to - 1, focus.from] { Window.scroll_into_view("focus-{word}") }
 }
 
 data Run { key from: Size, to: Size }

@@ -91,6 +91,23 @@ pub fn Study.add_person(edit self, name: Str) {
 // Takes a file's work, and returns whose came in. If it fails, with a refusal or with a question to
 // answer before trying again, nothing is taken.
 pub fn Study.collect(edit self, file: Study, answers: [Answer]) -> List<Arrival> {
+  claim identical(@minutes, old @minutes)
+  claim if fails { identical(self, old self) }
+  claim (fails Refusal(_))
+    == (@minutes is not none
+      or file.minutes is not none
+      or collecting.mismatch(old @round.plan, file.round.plan) is not none)
+
+  // Collecting never loses or changes work that's here, except where the file's was chosen.
+  claim collecting.loses_nothing(old @round, @round, answers)
+  claim collecting.takes_whole(old @round, @round, file.round)
+  claim collecting.only_adds_people(old @round.plan, @round.plan, file.round)
+  claim if succeeds and collecting.has_each_name_once(file.round.plan.people) {
+    every giver in 0..file.round.plan.people.size {
+      collecting.has_work_of(@round, file.round, giver, answers)
+    }
+  }
+
   if @minutes is not none { fail Refusal.own_meeting }
   if collecting.mismatch(@round.plan, file.round.plan) is some(refusal) { fail refusal }
   if file.minutes is not none { fail Refusal.file_meeting }

@@ -3,6 +3,7 @@
 import json { Json }
 import ./agenda { Item, ItemId }
 import ./collecting { Answer, Arrival, Refusal }
+import ./majority
 import ./minutes { Minutes, Ruling }
 import ./pairing
 import ./round { Plan, Round, Sheet }
@@ -173,6 +174,15 @@ pub fn Study.settle(edit self, id: ItemId, ruling: Ruling) {
   claim if succeeds and @minutes is some(after) { after.rulings.get(id) == ruling }
 
   if edit @minutes is some(open) { open.settle(id, ruling) }
+}
+
+// Gives those of the offered disputes that are still open their majority's choice. Returns how many
+// it settled, and the disputes that are open afterward, in the queue's order.
+pub fn Study.settle_by_majority(edit self, offered: [ItemId]) -> (Int, List<ItemId>) {
+  disputes = agenda.queue(@round.items())
+  edit open = @minutes else return (0, [])
+  settled = majority.settle(edit open, @round, disputes.filter(item => offered.has(item.id)))
+  (settled.size, disputes.map(item => item.id).filter(id => not open.rulings.has(id)))
 }
 
 pub fn Study.reopen(edit self, id: ItemId) {

@@ -19,6 +19,9 @@ import ./views/turn { Turn }
 claim before shelf.delete(_) { dialog.confirm returned true }
 claim before shelf.open_meeting() { dialog.confirm returned true }
 
+// This can be undone only one dispute at a time.
+claim before shelf.settle_by_majority(_) { dialog.confirm returned true }
+
 view Page() {
   <header class="top-bar">
     <a class="wordmark" href="?"><Icon name={icons.highlighter}/>"Coding Agreement Meeting"</a>

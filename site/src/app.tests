@@ -80,6 +80,7 @@ test "a double click that removes, finishes or settles something does just what 
     turn + ["Passage 1, finished", steps.word("Nair"), "Erase"],
     ruling,
     ruling + ["Reopen"],
+    ruling + ["Settle by majority", "Settle"],
   )
   (once, twice) = (open_tab("/"), open_tab("/", browser: "other"))
   for at, target in route {
@@ -128,6 +129,8 @@ test "a meeting works with 2,500 marks" {
   expect tab.is_visible("1 of 250 disputes settled")
   tab.type("What should they add?", "Be careful")
   expect tab.value("What should they add?") == "Be careful"
+  for target in ["Settle by majority", "Settle"] { tab.click(target) }
+  expect tab.is_visible("Settled 249 disputes by majority. 0 are still open.")
 }
 
 test "random steps break nothing, in the form, a turn or a meeting" {

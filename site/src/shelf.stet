@@ -44,6 +44,11 @@ pub fn open_meeting() { change(study => study.open_meeting()) }
 
 pub fn settle(id: ItemId, ruling: Ruling) { change(study => study.settle(id, ruling)) }
 
+// Returns none if another tab has deleted or damaged the open study.
+pub fn settle_by_majority(offered: [ItemId]) -> (Int, List<ItemId>)? {
+  change(study => study.settle_by_majority(offered))
+}
+
 pub fn reopen(id: ItemId) { change(study => study.reopen(id)) }
 
 pub fn set_note(about: ItemId?, note: Str) { change(study => study.set_note(about, note)) }

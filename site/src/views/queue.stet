@@ -1,18 +1,47 @@
 // The disputes, queued by kind, beside the one that's being discussed.
 import icons { Icon }
 import extra/tree_view
+import widgets/dialog
+import widgets/toasts
 import ../rules/agenda { Item, ItemId, Kind }
+import ../rules/majority
 import ../rules/minutes { Minutes }
 import ../rules/round { Plan, Round }
 import ../rules/words
+import ../shelf
 import ./dispute { Dispute }
 
 pub view Queue(round: Round, minutes: Minutes, items: [Item], edit current: ItemId?, on.done) {
   live shown: Item? = items.first_where(item => item.id == @current)
-  live next = minutes.next_open(agenda.queue(items), @current)
+  live disputes = agenda.queue(items)
+  live next = minutes.next_open(@disputes, @current)
 
   fn show(id: ItemId) {
     @current = id
+    Window.focus("dispute-title")
+  }
+
+  action settle_by_majority() {
+    skip if running
+
+    offered = majority.offer(minutes, round, @disputes)
+    if offered.is_empty() {
+      toasts.show("A majority can settle none of the open disputes.")
+      return
+    }
+
+    question = "Settle {offered.size.with_noun("dispute", "disputes")} by majority?"
+    detail = "Each gets the choice of more than half of those who finished its passage, and can be reopened."
+    if not await dialog.confirm(question, detail, accept: "Settle") { return }
+
+    // Another tab may have settled some meanwhile, so the figures come from the newest saved study.
+    (count, still_open) = shelf.settle_by_majority(offered) else return
+    toasts.show(
+      "Settled {count.with_noun("dispute", "disputes")} by majority. {still_open.size.with_noun("is", "are")} still open.",
+      kind: :success,
+      duration: 10s,
+    )
+    @current = still_open.first() else @current
     Window.focus("dispute-title")
   }
 
@@ -32,6 +61,11 @@ pub view Queue(round: Round, minutes: Minutes, items: [Item], edit current: Item
       </div>
     </section>
     <div class="paper queue">
+      if minutes.open_count(@disputes) > 0 {
+        <button on.click={settle_by_majority()}>
+          <Icon name={icons.vote}/>"Settle by majority"
+        </button>
+      }
       <ByKind
         plan={round.plan}
         minutes={minutes}

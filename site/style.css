@@ -7,6 +7,12 @@
   --font-size: 15px;
   --font-heading: "Iowan Old Style", Charter, Georgia, "Liberation Serif", serif;
   --desk: light-dark(#f6f3ec, #171614);
+  /* As the background of a box that scrolls, this shades an edge while there's more beyond it. */
+  --scroll-shades:
+    linear-gradient(var(--card) 0 0) top / 100% 6px no-repeat local,
+    linear-gradient(var(--card) 0 0) bottom / 100% 6px no-repeat local,
+    linear-gradient(var(--border), transparent) top / 100% 6px no-repeat,
+    linear-gradient(transparent, var(--border)) bottom / 100% 6px no-repeat;
 }
 
 html, body { background: var(--desk); }

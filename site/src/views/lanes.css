@@ -17,12 +17,7 @@
   .excerpt {
     max-height: max(3 * (2.8rem + var(--lanes-height)), 100dvh - 32rem);
     overflow-y: auto;
-    /* An edge is shaded while there are more lines beyond it. */
-    background:
-      linear-gradient(var(--card) 0 0) top / 100% 6px no-repeat local,
-      linear-gradient(var(--card) 0 0) bottom / 100% 6px no-repeat local,
-      linear-gradient(var(--border), transparent) top / 100% 6px no-repeat,
-      linear-gradient(transparent, var(--border)) bottom / 100% 6px no-repeat;
+    background: var(--scroll-shades);
   }
 
   /* A word that's scrolled to brings its bars, and the next line if that fits. */

@@ -1,9 +1,9 @@
-import test_tabs { BrowserTab, css }
-import ../rules/helpers { finished, small_plan, span }
-import ../rules/round { Plan }
+import test_tabs { BrowserTab, css, open_blank_tab }
+import ../rules/helpers { finished, small_plan, span, study_of }
+import ../rules/round { Label, Plan }
 import ../rules/study { Study }
 import ../rules/study_file
-import ./steps { guests_turn, mark_words, marked_as, opened_file, word }
+import ./steps { guests_turn, mark_words, marked_as, open_file, opened_file, word }
 
 with test_tabs
 
@@ -88,4 +88,110 @@ test "wherever a dispute is in its passage, it's in sight when it's marked anoth
   }
 
   expect is_in_sight(tab, disputed)
+}
+
+fn long_labels(count: Size) -> List<Text> {
+  List.filled_by(count, at => "Management need {at + 1}")
+}
+
+// Ana hasn't begun this passage of 300 words, and only Ben marked the one in its middle.
+fn phone_lobby(labels: [Text], has_touch: Bool) -> BrowserTab {
+  passage = List.filled_by(300, at => "Paragraph{at}").join(" ")
+  plan = Plan { ..small_plan(), labels: labels.map(name => Label { name }), passages: [passage] }
+  tab = open_blank_tab()
+  if has_touch { tab.add_touch_screen() }
+  tab.visit("/")
+  tab.resize(390, 664)
+  open_file(tab, study_file.write(study_of(plan, [
+    [],
+    [finished([span(150, 151)])],
+    [finished([])],
+  ])))
+  tab
+}
+
+fn phone_turn(labels: [Text], has_touch: Bool = true) -> BrowserTab {
+  tab = phone_lobby(labels, has_touch)
+  tab.click("Take Ana’s turn")
+  tab
+}
+
+// Whether all of it shows in the box that the labels scroll in.
+fn is_in_reach(tab: BrowserTab, target: Str) -> Bool {
+  (box, room) = (tab.bounding_box(target), tab.bounding_box(css(".pens .row")))
+  room.y <= box.y + 0.5 and box.y + box.height <= min(room.y + room.height + 0.5, 664.0)
+}
+
+fn swipe_labels_up(tab: BrowserTab) {
+  tab.finger_down(css(".pens"), 100.0, 80.0)
+  tab.finger_move(css(".pens"), 100.0, -120.0)
+  tab.finger_up()
+}
+
+test "on a phone, a word stays in sight while it's given the last of twenty labels, and erased" {
+  set_time_limit(120s)
+  tab = phone_turn(long_labels(20), has_touch: each(true, false))
+  (middle, last) = (word("Paragraph150"), "Label as Management need 20")
+  expect tab.bounding_box(css(".pens")).height <= 265.0
+  tab.tap(middle)
+  place = tab.bounding_box(middle)
+  expect tab.bounding_box(css(".pens")).height <= 265.0 and not is_in_reach(tab, last)
+
+  // That's more than it takes to reach the end.
+  for _ in 0..7 { swipe_labels_up(tab) }
+  expect is_in_reach(tab, last) and is_in_sight(tab, 150) and tab.bounding_box(middle) == place
+  tab.tap(last)
+  expect marked_as(tab, "'Management need 20'") == ["Paragraph150"] and is_in_sight(tab, 150)
+  tab.tap(middle)
+  expect is_in_reach(tab, "Erase") and is_in_sight(tab, 150)
+  tab.tap("Erase")
+  expect tab.count(css("mark")) == 0 and is_in_sight(tab, 150)
+}
+
+test "every label is in reach with its name whole, under a long hint, whichever way a phone is held" {
+  set_time_limit(120s)
+  (width, height) = each((390, 664), (664, 390))
+  names = long_labels(10)
+    + ["Support from managers outside the ward, at night or at weekends", "M".repeat(40)]
+  tab = phone_turn(names)
+  tab.resize(width, height)
+  for at in [150, 158] { tab.tap(word("Paragraph{at}")) }
+  for name in names {
+    label = "Label as {name}"
+    tab.focus(label)
+    expect is_in_reach(tab, label) and not tab.overflows_horizontally(label)
+    expect tab.bounding_box(css(".pens")).height <= F64(height) * 0.4
+  }
+
+  expect not tab.overflows_horizontally(css(".pens .row"))
+    and not tab.overflows_horizontally(css("html"))
+}
+
+test "with nothing selected, a swipe over a few labels still scrolls the passage" {
+  tab = phone_turn(long_labels(3))
+  before = tab.bounding_box(word("Paragraph0"))
+  swipe_labels_up(tab)
+  expect tab.bounding_box(word("Paragraph0")).y < before.y - 100.0
+}
+
+test "twenty labels don't hide a word that a key reaches, or one that's to be marked another way" {
+  set_time_limit(120s)
+  tab = phone_turn(long_labels(20))
+  tab.click(word("Paragraph150"))
+  for presses in 1..=6 {
+    tab.press("right")
+    expect is_in_sight(tab, 150 + presses)
+  }
+
+  for target in [
+    "End my turn",
+    "Open the meeting",
+    "Show the marks",
+    "Disputes",
+    "Mark it another way",
+  ] {
+    tab.click(target)
+  }
+
+  expect is_in_sight(tab, 150)
 }

@@ -87,13 +87,17 @@ pub fn visits() -> Study {
     people: ["Ann", "Bo", "Cy", "Dee"],
     passages: ["Kim Lee flew from Paris to New York today", "Ana left Rome"],
   }
+
   (kim_lee, paris, new_york, york) = (span(0, 2), span(4, 5, 1), span(6, 8, 1), span(7, 8, 1))
   (ana, rome) = (span(0, 1), span(2, 3, 1))
   var held = study_of(plan, [
     [finished([kim_lee, span(4, 5), new_york]), finished([ana, rome])],
     [finished([kim_lee, paris, new_york]), finished([ana, rome])],
     [finished([kim_lee, paris, york]), finished([rome])],
-    [finished([span(0, 1), paris, york, span(8, 9, 1)]), Sheet { marks: Marks.of([span(0, 1, 1)]) }],
+    [
+      finished([span(0, 1), paris, york, span(8, 9, 1)]),
+      Sheet { marks: Marks.of([span(0, 1, 1)]) },
+    ],
   ])
 
   held.open_meeting()

@@ -179,6 +179,26 @@ pub fn Study.settle(edit self, id: ItemId, ruling: Ruling) {
 // Gives those of the offered disputes that are still open their majority's choice. Returns how many
 // it settled, and the disputes that are open afterward, in the queue's order.
 pub fn Study.settle_by_majority(edit self, offered: [ItemId]) -> (Int, List<ItemId>) {
+  claim identical(@round, old @round) and (@minutes is none) == (old @minutes is none)
+  claim if old @minutes is some(before) and @minutes is some(after) {
+    // It never changes a dispute that's already settled, or any note.
+    majority.only_adds_rulings(before, after)
+  }
+
+  claim if old @minutes is some(before) and @minutes is some(after) {
+    asked = agenda.queue(@round.items()).filter(item => offered.has(item.id))
+
+    // It never settles a dispute in any way but its majority's.
+    majority.follows_majorities(before, after, @round, asked)
+      and majority.passes_over_none(after, @round, asked)
+  }
+
+  claim if old @minutes is some(before) and @minutes is some(after) {
+    result.0 == after.rulings.size - before.rulings.size
+      and result.1
+        == agenda.queue(@round.items()).map(item => item.id).filter(id => not after.rulings.has(id))
+  }
+
   disputes = agenda.queue(@round.items())
   edit open = @minutes else return (0, [])
   settled = majority.settle(edit open, @round, disputes.filter(item => offered.has(item.id)))

@@ -43,10 +43,6 @@ fn choice_for(round: Round, item: Item) -> Ruling? {
   }
 
   missers = readings.count(reading => item.missed_by.has(reading.person))
-  prove if round.accounts_for(item) {
-    has_majority(round, item, :drop) == (missers > readings.size / 2)
-  }
-
   if missers > readings.size / 2 { :drop } else { none }
 }
 

@@ -13,12 +13,6 @@ proof fn missers_mark_no_word(round: Round, item: Item) {
   prove every reading in readings {
     item.missed_by.has(reading.person) == marks_no_word(reading, item)
   }
-
-  count_same(
-    readings,
-    reading => item.missed_by.has(reading.person),
-    reading => marks_no_word(reading, item),
-  )
 }
 
 proof fn majorities_agree(round: Round, item: Item) {

@@ -76,3 +76,67 @@ below are drawn in the order 5, 6, 4, 2, 3, 1. With a Hebrew word put first, the
 - **Should the minutes escape a label that begins like a list?** With the labels "+" and "-", a note
   is written as `- + / -: …`, where Markdown takes the plus for a bullet. I had no viewer to try.
 - **Should "Anything else?" reach the next round?** It's in the minutes, but not in the new setup.
+
+## 2027-01-08, at ab90f94
+
+A second review of the same code, which looked where the first didn't. I drove the built page in
+Chromium, and found two more bugs. Both are in what's drawn, and neither changes saved work. I didn't
+try bugs 1 and 2 again.
+
+**Tried, and right.** About 300 random marks, erasures and Undos, by click, drag and Shift-click
+across three passages, matched a separate model. Killing the browser 0.1 seconds after a passage was
+finished lost nothing, and brought no deleted study back. Also right: a last name with no comma after
+it, text files in Windows-1252 or UTF-16 with a byte-order mark (refused), a NUL or half an emoji in
+a passage, editing the middle of a note and composing Japanese there, Enter held on Finish passage,
+the queue by keyboard, and unsaved work in a frozen tab. With 1,000 short passages, the slowest step
+was the Marks tab, at seven seconds. With 100 people, it was opening the meeting, at eight.
+
+### Bug 3. A label's name can be drawn above the wrong word, on the line before its highlight
+
+**Input.** In a window of 1280 by 800, choose See an example meeting, Disputes, Settle by majority,
+Settle and Outcome, and look at passage 3.
+
+Or, on a phone of 390 by 664, take a turn on the passage below. Mark "Manchester" as Place, and "Kim
+Lee" as Person.
+
+    Two days after we all arrived in Manchester, Kim Lee called us.
+
+**Right answer.** "Time" is above "next spring", and "Person" is above "Kim Lee". README.md has each
+label above its highlight and clear of its neighbours. Apart from its colour, that's all that says
+which label a span has.
+
+**What it did.** "Time" is above "again", which isn't marked, at the right end of the first line.
+"next spring" begins the second line, with no name. On the phone, "Manchester" has both "Place" and
+"Person" above it, as if one word had two labels, and "Kim Lee" has none. "Mark it another way" does
+the same.
+
+It depends on where the lines break, so another font may need another width. Here the font was
+Liberation Serif. The example's Outcome had a stray name at 33 of the 196 widths that I tried, from
+320 to 1295 in steps of five, and at 1366 and 1440 too.
+
+### Bug 4. In high-contrast mode, the words of the chosen ruling can't be read
+
+**Input.** Turn on forced colours, as Windows' contrast themes do. I used Chromium's emulation of
+`forced-colors: active`. Open the example's Disputes tab, and pick the second choice of any quibble.
+
+**Right answer.** The chosen words are as readable as the other choices', since they're what the
+meeting agreed.
+
+**What it did.** They're white on a very pale green in the light theme, and black on a very dark grey
+in the dark one. In that mode, the words selected in "Mark it another way" also get no shading, and a
+selected highlight loses its own, so only the hint says what will be labelled.
+
+### For the owner to decide
+
+- **Should a turn end when its tab goes to another page?** In Ann's turn, go to another address in
+  that tab, and press Back. Her turn is there again, and nobody is asked who they are. On a shared
+  device, the next person could come on her marks by accident. A reload does end the turn.
+- **Should opening a blank copy again lead to the work that was begun on it?** Open one, finish a
+  passage, and open the same file again, as someone might on the next day. A second study opens, with
+  "0 of 2 finished". The work is safe in the first, but the two rows under Your studies read exactly
+  alike, as does a backup beside its original, so it's easy to delete the wrong one.
+- **Should a note go to the label that the meeting chose?** Ann has "Jordan" as Person, and Bo missed
+  it. The meeting marks it another way, as Place, and notes "Countries count". The minutes file that
+  under Person, and the next round adds it to Person's guideline alone, where it says the opposite.
+- **Should a stylus tap as a finger does?** On an emulated tablet, the hint says "Tap the first word
+  and the last", but a pen's taps on "Kim" and "Lee" select just "Lee". I had no real pen to try.

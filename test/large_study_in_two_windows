@@ -1,0 +1,100 @@
+#!/usr/bin/env -S python3 -B
+"""In a large study, a window falls behind what's typed in another. It mustn't undo that work."""
+import json, time
+from chromium import Browser, find
+
+NOTE = "Count the first three words as one span, and give it B whenever it opens a new thought"
+assert len(NOTE) == 86
+
+
+def study(passage_count, word_count):
+    """Five people mark three words in twenty as A, but the fifth gives every fourth span B."""
+    def sheet(person):
+        spans = [{"from": at, "to": at + 3, "label": int(person == 4 and at % 80 == 0)}
+                 for at in range(0, word_count, 20)]
+        return {"marks": {"spans": spans}, "is_finished": True}
+
+    plan = {
+        "title": "Large",
+        "labels": [{"name": name, "guideline": ""} for name in "AB"],
+        "people": ["Ann", "Bo", "Cy", "Dee", "Eli"],
+        "passages": [" ".join(f"word{at}" for at in range(word_count))] * passage_count,
+    }
+    sheets = [[[person, at], sheet(person)] for person in range(5) for at in range(passage_count)]
+    return {"round": {"plan": plan, "sheets": sheets}, "minutes": None}
+
+
+def two_at_the_disputes(browser, large):
+    first, second = browser.windows(2)
+    first.open(large)
+    for button in ["Open the meeting", "Show the marks"]:
+        first.click("button", button)
+    first.click("[role=tab]", "Disputes")
+    second.visit("/?study=1")
+    second.click("[role=tab]", "Disputes")
+    return first, second
+
+
+def type_note(window):
+    window.click("textarea")
+    window.type(NOTE, keys_a_second=7)
+    window.wait_for(f"{find('textarea')}.value == {json.dumps(NOTE)}")
+
+
+def chosen(label):
+    return find(".choice[aria-pressed=true] .label-chip", label)
+
+
+def show_dispute(window, at):
+    words = f"word{at * 80} word{at * 80 + 1} "
+    window.click(".entry", words)
+    window.wait_for(find(".choice", words))
+
+
+def in_both_and_after_a_reload(windows, settled):
+    for window in windows:
+        window.wait_for(find("header label", settled))
+        yield window
+    windows[0].visit("/?study=1")
+    windows[0].click("[role=tab]", "Disputes")
+    windows[0].wait_for(find("header label", settled))
+    yield windows[0]
+    for window in windows:
+        window.close()
+
+
+def majority_after_a_note_and_a_ruling(browser):
+    first, second = two_at_the_disputes(browser, study(1, 10_000))
+    second.click("button", "Settle by majority")
+    settle = second.place_of("dialog button", "Settle")
+    type_note(first)
+    first.click(".choice .label-chip", "B")
+    first.wait_for(chosen("B"))
+    time.sleep(1)
+    second.click_at(settle)
+    second.wait_for("document.body.textContent.includes('still open')")
+    report = second.run("document.body.textContent.match(/Settled \\d+ .*? still open/)[0]")
+    assert report == "Settled 124 disputes by majority. 0 are still open", report
+    for window in in_both_and_after_a_reload([first, second], "125 of 125"):
+        show_dispute(window, 0)
+        assert window.run(f"!!{chosen('B')}")
+        assert (note := window.run(f"{find('textarea')}.value")) == NOTE, note
+
+
+def ruling_after_a_note(browser):
+    first, second = two_at_the_disputes(browser, study(12, 3_000))
+    show_dispute(second, 1)
+    choice = second.place_of(".choice .label-chip", "A")
+    type_note(first)
+    time.sleep(1)
+    second.click_at(choice)
+    for window in in_both_and_after_a_reload([first, second], "1 of 456"):
+        show_dispute(window, 0)
+        assert (note := window.run(f"{find('textarea')}.value")) == NOTE, note
+        show_dispute(window, 1)
+        assert window.run(f"!!{chosen('A')}")
+
+
+with Browser() as browser:
+    majority_after_a_note_and_a_ruling(browser)
+    ruling_after_a_note(browser)

@@ -2,7 +2,8 @@
 
 That's windows that run side by side in real time, and forced colours.
 """
-import functools, http.server, itertools, json, os, shutil, subprocess, tempfile, threading, time
+import contextlib, functools, http.server, itertools, json, os, queue, shutil, subprocess
+import tempfile, threading, time
 from concurrent.futures import Future
 
 PATIENCE = 120  # seconds
@@ -12,11 +13,21 @@ class Files(http.server.SimpleHTTPRequestHandler):
     def log_message(self, *_):
         pass
 
+    def do_GET(self):
+        if self.path != "/stall":
+            return super().do_GET()
+        release = threading.Event()
+        self.server.stalled.put(release)
+        release.wait(PATIENCE)
+        self.send_response(204)
+        self.end_headers()
+
 
 class Browser:
     def __enter__(self):
         self.server = http.server.ThreadingHTTPServer(
             ("127.0.0.1", 0), functools.partial(Files, directory=os.environ["SITE"]))
+        self.server.stalled = queue.Queue()
         threading.Thread(target=self.server.serve_forever, daemon=True).start()
         self.url = f"http://127.0.0.1:{self.server.server_port}"
         self.profile = tempfile.mkdtemp()
@@ -111,6 +122,22 @@ class Window:
         while not self.run(f"!!({condition})"):
             assert time.monotonic() < deadline, f"{condition} never held"
             time.sleep(0.02)
+
+    @contextlib.contextmanager
+    def busy(self, then):
+        """Hears nothing during the block, as if it were drawing. It runs `then` before it does."""
+        reply = self.send("Runtime.evaluate", expression=f"""{{
+            const request = new XMLHttpRequest()
+            request.open('GET', '/stall', false)
+            request.send()
+            {{ {then} }}
+        }}""")
+        release = self.browser.server.stalled.get(timeout=PATIENCE)
+        try:
+            yield
+        finally:
+            release.set()
+        assert "exceptionDetails" not in (answer := reply.result(PATIENCE)), answer
 
     def visit(self, address):
         self.run("window.isOld = true")

@@ -59,6 +59,8 @@ h1, h2, h3 { overflow-wrap: anywhere; }
   box-shadow: 0 1px 3px rgb(60 45 10 / 0.06);
 }
 
+.saving { position: fixed; z-index: 2; top: 0.5rem; inset-inline-end: 4rem; padding: 0.5rem 1rem; }
+
 .paper tr { --row-background: var(--card); }
 .paper thead th { background: var(--card); }
 

@@ -1,6 +1,7 @@
 #!/usr/bin/env -S python3 -B
 """In a large study, a window falls behind what's typed in another. It mustn't undo that work."""
 import json, time
+from concurrent.futures import ThreadPoolExecutor
 from chromium import Browser, find
 
 NOTE = "Count the first three words as one span, and give it B whenever it opens a new thought"
@@ -95,6 +96,5 @@ def ruling_after_a_note(browser):
         assert window.run(f"!!{chosen('A')}")
 
 
-with Browser() as browser:
-    majority_after_a_note_and_a_ruling(browser)
-    ruling_after_a_note(browser)
+with Browser() as browser, ThreadPoolExecutor() as pool:
+    list(pool.map(lambda case: case(browser), [majority_after_a_note_and_a_ruling, ruling_after_a_note]))

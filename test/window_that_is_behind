@@ -122,7 +122,7 @@ majority = Change("the majorities", DISPUTES + [("button", "by majority")],
                   lambda studies: len(minutes(studies, "rulings")) == 2)
 open_meeting = Change("the meeting", [("button", "Open the meeting")],
                       press("dialog button", "Show the marks"),
-                      lambda studies: studies["Trips"]["minutes"])
+                      lambda studies: studies["Trips"].get("minutes"))
 add = Change("a new study", HOME, press("button", "See an example meeting"),
              lambda studies: "Names in the Portmarrow Gazette" in studies)
 delete = Change("a spare study", HOME + [("button", "Delete Spare")], press("dialog button", "Delete"),
@@ -166,6 +166,7 @@ def new_windows(count, is_meeting):
 def undone_by(late, earlier, is_meeting):
     first, second = new_windows(2, is_meeting)
     get_ready(second, late)
+    wait_for_saves(second)
     with second.busy(then=late.script):
         for change in earlier:
             get_ready(first, change)

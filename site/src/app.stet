@@ -14,6 +14,7 @@ import ./views/meeting { Meeting }
 import ./views/setup { Setup }
 import ./views/study_menu { StudyMenu }
 import ./views/turn { Turn }
+import ./windows
 
 // Neither of these can be undone.
 claim before shelf.delete(_) { dialog.confirm returned true }
@@ -23,11 +24,23 @@ claim before shelf.open_meeting() { dialog.confirm returned true }
 claim before shelf.settle_by_majority(_) { dialog.confirm returned true }
 
 view Page() {
+  live has_save_failed = shelf.has_save_failed or setup.has_save_failed
+  live leaving =
+    router.hold_before_leaving(@has_save_failed or shelf.has_waiting_edits, "Leave without saving?")
+
+  // The work lasts as long as the tab does, so moving between screens needs no question.
+  task allow_moves {
+    run while @leaving.is_held
+
+    @leaving.go_on()
+  }
+
   <header class="top-bar">
     <a class="wordmark" href="?"><Icon name={icons.highlighter}/>"Coding Agreement Meeting"</a>
     if shelf.opened is some(:sound(study)) { <StudyMenu study={study}/> }
   </header>
-  if shelf.has_save_failed or setup.has_save_failed { <UnsavedWarning/> }
+  if @has_save_failed { <UnsavedWarning/> }
+  if windows.is_saving { <SlowSave/> }
   if shelf.is_unreadable {
     <p class="alert danger" id="unreadable" role="alert">
       "The studies in this browser can't be read. They may be damaged, or from a newer version of this page. Adding a study here will replace them."
@@ -53,18 +66,21 @@ view Page() {
 }
 
 view UnsavedWarning() {
-  live leaving = router.hold_before_leaving(true, "Leave without saving?")
-
-  // The work lasts as long as the tab does, so moving between screens needs no question.
-  task allow_moves {
-    run while @leaving.is_held
-
-    @leaving.go_on()
-  }
-
   <p class="alert danger" id="unsaved">
     "Your latest work isn't saved in this browser, and will be lost when this tab closes. To keep a study, choose “Save as a file” in its menu. Deleting an old study may make room."
   </p>
+}
+
+// A save usually ends unnoticed, but may have to wait for a window that's busy.
+view SlowSave() {
+  var is_slow = false
+
+  task wait {
+    await sleep(1s)
+    @is_slow = true
+  }
+
+  if @is_slow { <p class="paper saving" role="status">"Saving…"</p> }
 }
 
 view StudyScreen(study: Study) {

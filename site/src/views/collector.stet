@@ -58,7 +58,7 @@ pub helper collection() {
     // Each try starts from the newest saved study, and takes nothing until no question is left.
     var answers = List<Answer>()
     loop {
-      arrivals = shelf.collect(found, answers) catch stop {
+      arrivals = await shelf.collect(found, answers) catch stop {
         match stop {
           Refusal(refusal) => return :refused(refusal)
           Question(question) => {

@@ -22,8 +22,10 @@ pub view Home() {
       </p>
       <div class="row">
         <a class="button primary" href="?new">"Set up a study"</a>
-        <button on.click={shelf.add(example.meeting())}>"See an example meeting"</button>
-        <button on.click={shelf.add(example.with_guest())}>"Take a turn in the example"</button>
+        <button on.click={await shelf.add(example.meeting())}>"See an example meeting"</button>
+        <button on.click={await shelf.add(example.with_guest())}>
+          "Take a turn in the example"
+        </button>
       </div>
     </div>
     <Specimen/>
@@ -37,7 +39,7 @@ action open_file(file: File) {
   queue if running
 
   if await Files.read_text(file) is some(text) and study_file.read(text) is some(study) {
-    shelf.add(study)
+    await shelf.add(study)
   } else {
     toasts.show("That isn't a study that this page saved.", kind: :error)
   }
@@ -78,7 +80,7 @@ view StudyRow(entry: Entry) {
 
     detail = "Its marks, rulings and notes will be gone for good."
     if await dialog.confirm("Delete “{@title}”?", detail, accept: "Delete", is_destructive: true) {
-      shelf.delete(entry.id)
+      await shelf.delete(entry.id)
     }
   }
 

@@ -92,7 +92,7 @@ view MeetingDoor(round: Round) {
     warning = "Everyone's marks will be shown, and nobody can mark any more."
     detail = ([warning] + report.left_out(round)).join(" ")
     if await dialog.confirm("Open the meeting?", detail, accept: "Show the marks") {
-      shelf.open_meeting()
+      await shelf.open_meeting()
     }
   }
 

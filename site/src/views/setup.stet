@@ -35,7 +35,7 @@ pub view Setup() {
   fn begin() {
     @has_tried = true
     if not @problems.is_empty() { return }
-    shelf.add(Study(@plan))
+    await shelf.add(Study(@plan))
     if not shelf.has_save_failed { @saved.set(Draft {}) }
   }
 
@@ -61,7 +61,7 @@ pub view Setup() {
       <small class="muted">
         "The labels and passages are then fixed, so that everyone gets the same."
       </small>
-      <button class="primary" on.click={begin()}>"Start taking turns"</button>
+      <button class="primary" on.click={await begin()}>"Start taking turns"</button>
     </div>
   </main>
 }

@@ -1,5 +1,5 @@
 import test_tabs { BoundingBox, BrowserTab, css }
-import ../rules/helpers { finished, small_plan, study_of, span }
+import ../rules/helpers { finished, small_plan, study_of, span, trips_plan }
 import ../rules/round { Label, Plan }
 import ../rules/study_file
 import ./steps { mark_words, opened_file, word }
@@ -79,4 +79,29 @@ test "marking moves no word along its line, and names make room as they come and
   for at, box in tab.bounding_boxes(css(".word")) { expect (box.x - before[at].x).abs() < 0.5 }
   for target in [word("am"), "Erase"] { tab.click(target) }
   expect tab.bounding_box(word("I")).y == before[2].y
+}
+
+// Whether the name is just above these words, and starts where they do.
+fn is_above(name: BoundingBox, words: BoundingBox) -> Bool {
+  (name.x - words.x).abs() < 1.0 and (name.y + name.height - words.y).abs() < 3.0
+}
+
+test "in the example's Outcome, “Time” is above “next spring”, which begins a line" {
+  tab = steps.example_disputes()
+  for target in ["Settle by majority", "Settle", "Outcome"] { tab.click(target) }
+  words = tab.bounding_box(css("mark", text: "next spring"))
+  name = tab.bounding_box(css("article:nth-of-type(3) mark:last-of-type .flag[data-name=Time]"))
+  expect words.height < 35.0 and is_above(name, words)
+}
+
+test "on a phone, “Manchester” has only its own name, and “Kim Lee” has the other" {
+  passage = "Two days after we all arrived in Manchester, Kim Lee called us."
+  tab = opened_file(study_file.write(study_of(Plan { ..trips_plan(), passages: [passage] }, [])))
+  tab.resize(390, 664)
+  tab.click("Take Ann’s turn")
+  mark_words(tab, "Manchester", "Manchester", "Place")
+  mark_words(tab, "Kim", "Lee", "Person")
+  for (name, first) in [("Place", "Manchester"), ("Person", "Kim")] {
+    expect is_above(tab.bounding_box(css(".flag[data-name={name}]")), tab.bounding_box(word(first)))
+  }
 }

@@ -1,6 +1,6 @@
 """Drives the built page in Chromium, for what a page test can't set up.
 
-That's windows that run side by side in real time, and forced colours.
+That's windows that run side by side in real time, the places of letters, and forced colours.
 """
 import contextlib, functools, http.server, itertools, json, os, queue, shutil, subprocess
 import tempfile, threading, time
@@ -102,8 +102,7 @@ class Window:
             "Target.attachToTarget", targetId=self.target, flatten=True,
         ).result(PATIENCE)["sessionId"]
         self.call("Emulation.setFocusEmulationEnabled", enabled=True)
-        self.call("Emulation.setDeviceMetricsOverride",
-                  width=1280, height=800, deviceScaleFactor=1, mobile=False)
+        self.resize(1280)
         self.visit("/")
 
     def send(self, method, **params):
@@ -138,6 +137,11 @@ class Window:
         finally:
             release.set()
         assert "exceptionDetails" not in (answer := reply.result(PATIENCE)), answer
+
+    def resize(self, width):
+        self.call("Emulation.setDeviceMetricsOverride",
+                  width=width, height=800, deviceScaleFactor=1, mobile=False)
+        self.wait_for(f"innerWidth == {width}")
 
     def visit(self, address):
         self.run("window.isOld = true")

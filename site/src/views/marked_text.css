@@ -11,15 +11,18 @@
 
 mark {
   position: relative;
-  padding: 0.05em 0;
+  /* With part of a pixel here, the first word could be drawn a pixel above the rest. */
+  padding: 1px 0;
   border-radius: 2px;
   background: var(--tint);
   box-shadow: 0 3px var(--bar);
   color: inherit;
 }
 
-/* A line has room for one row of names. This makes it taller where they reach higher. */
-mark::before { content: ""; vertical-align: max(var(--top) - var(--flag-height), 0px); }
+/* A line has room for one row of names. Where they reach higher, this box is raised to make the line
+   taller, and the word in it is put back down. */
+.headroom { vertical-align: max(var(--top) - var(--flag-height), 0px); }
+.headroom > span { vertical-align: min(var(--flag-height) - var(--top), 0px); }
 
 /* The name takes no room along the line, so the words stay put while they're being marked. */
 .pole {

@@ -33,21 +33,24 @@ pub view MarkedText(
       {text[run.from].before}
       if run.label is some(label) {
         <mark class="hued" style.--hue={hue_of(label)} data-label={labels[label].name}>
+          // Nothing empty may come before the first word, or a line could break between them.
+          <span class="headroom"><span>word(run.from)</span></span>
           <span class="pole"><span class="flag" data-name={labels[label].name}></span></span>
-          <Inside text={text} run={run} word={word}/>
+          <Rest text={text} run={run} word={word}/>
         </mark>
       } else {
-        <Inside text={text} run={run} word={word}/>
+        word(run.from)
+        <Rest text={text} run={run} word={word}/>
       }
       {text[run.to - 1].after}
     }
   </p>
 }
 
-// A run without the punctuation at its two ends.
-view Inside(text: [Word], run: Run, word: view(Size)) {
-  for at in run.from..run.to {
-    if at > run.from { "{text[at - 1].after}{text[at].before}" }
+// What follows a run's first word, without the punctuation at its end.
+view Rest(text: [Word], run: Run, word: view(Size)) {
+  for at in run.from + 1..run.to {
+    "{text[at - 1].after}{text[at].before}"
     word(at)
   }
 }

@@ -175,3 +175,42 @@ test "above five people's bars, punctuation touches its short word, whichever wa
     expect min((box.x - (left + natural)).abs(), (box.x + box.width - left).abs()) < 1.0
   }
 }
+
+const bought = "Google קנתה את Waze בשנה שעברה."
+
+// The positions of these boxes in the text, as they're read from the right.
+fn from_the_right(boxes: [BoundingBox]) -> List<Int> {
+  List
+    .filled_by(boxes.size, at => Int(at + 1))
+    .sorted_by(place => -boxes[place - 1].x.to_int_clamped(0, 9999))
+}
+
+test "in a turn, a passage runs the way that most of its letters do" {
+  cases: List<(Text, List<Int>)> = [
+    (bought, [1, 2, 3, 4, 5, 6]),
+    ("שלום is the word that Dana used.", [7, 6, 5, 4, 3, 2, 1]),
+    ("שלום Dana", [2, 1]),
+  ]
+  (passage, order) = cases[each(0..3)]
+  tab = lobby_for(passage)
+  tab.click("Take Cy’s turn")
+  expect from_the_right(tab.bounding_boxes(css(".word"))) == order
+}
+
+test "a Hebrew passage's words run from the right in a dispute's choice and in the queue" {
+  tab = meeting_of(["Ann", "Bo"], ["Deal"], bought, [[span(1, 5)]])
+  tab.click("Disputes")
+  expect tab.texts(css(".choice [dir=rtl], .entry [dir=rtl]"))
+    == ["“קנתה את Waze בשנה”", "קנתה את Waze בשנה"]
+}
+
+test "an excerpt of a Hebrew passage runs from the right, even if it begins with “Google”" {
+  passage = "אתמול נפגשנו עם הצוות של Google כדי לדבר על התוכנית החדשה שלנו. אחרי הפגישה הלכנו לאכול ארוחת צהריים במסעדה קטנה ליד המשרד, ושם סיפרה לנו המנהלת כי החברה של דנה מכרה את Waze לחברת Apple בשנה שעברה."
+  tab = meeting_of(["Ann", "Bo"], ["Deal"], passage, [[span(29, 30), span(30, 31)]])
+  for (step, opening) in [("Disputes", "… של Google"), ("Next dispute", "… Google")] {
+    tab.click(step)
+    expect tab.texts(css(".lanes"))[0].starts_with(opening)
+    boxes = ["Waze", "לחברת", "Apple"].map(word => tab.bounding_box(css(".piece", text: word)))
+    expect from_the_right(boxes) == [1, 2, 3]
+  }
+}

@@ -35,8 +35,8 @@ pub view MarkedText(
         <mark class="hued" style.--hue={hue_of(label)} data-label={labels[label].name}>
           // Nothing empty may come before the first word, or a line could break between them.
           <span class="headroom"><span>word(run.from)</span></span>
-          <span class="pole"><span class="flag" data-name={labels[label].name}></span></span>
           <Rest text={text} run={run} word={word}/>
+          <span class="pole"><span class="flag" data-name={labels[label].name}></span></span>
         </mark>
       } else {
         word(run.from)

@@ -8,8 +8,9 @@ import ./round { Plan, Round }
 import ./spans { Span }
 import ./words { Word }
 
-// `example` says how the dispute that led to the note was settled.
-pub data Note { labels: List<Size>, text: Text, example: Text }
+// `example` is how the dispute that led to the note was settled.
+pub data Note { labels: List<Size>, text: Text, example: Example }
+pub type Example { passage: Size, span: Span, outcome: Text }
 
 pub fn notes(plan: Plan, minutes: Minutes, items: [Item]) -> List<Note> {
   var written = List<Note>()
@@ -19,22 +20,30 @@ pub fn notes(plan: Plan, minutes: Minutes, items: [Item]) -> List<Note> {
     written.push(Note {
       labels: item.labels(),
       text: unicode.trim(text),
-      example: ruling_text(plan, minutes, item),
+      example: example_of(plan, minutes, item),
     })
   }
 
   written.sorted_by(note => note.labels[..])
 }
 
-fn ruling_text(plan: Plan, minutes: Minutes, item: Item) -> Text {
+fn example_of(plan: Plan, minutes: Minutes, item: Item) -> Example {
   (span, outcome) = match minutes.rulings.get(item.id) {
     some(:keep(kept)) => (kept, "is marked {plan.labels[kept.label].name}")
     some(:drop) => (item.extent(), Text("gets no span of its own"))
     none => (item.extent(), Text("isn't settled"))
   }
 
-  "“{plan.quote(item.id.passage, span)}” {outcome} in passage {item.id.passage + 1}."
+  Example { passage: item.id.passage, span, outcome }
 }
+
+pub fn Example.on_screen(self, plan: Plan) -> Text {
+  @sentence(plan.quote_in_sentence(@passage, @span))
+}
+
+fn Example.in_minutes(self, plan: Plan) -> Text { @sentence(plan.quote(@passage, @span)) }
+
+fn Example.sentence(self, quote: Str) -> Text { "“{quote}” {@outcome} in passage {@passage + 1}." }
 
 // The minutes, in Markdown.
 pub fn minutes_text(round: Round, minutes: Minutes) -> Text {
@@ -45,7 +54,10 @@ pub fn minutes_text(round: Round, minutes: Minutes) -> Text {
   text += section("Notes for the guidelines", note_lines(plan, minutes, items))
   for kind in agenda.Kind.all {
     of_kind = items.filter(item => item.kind == kind)
-    text += section(kind.plural, of_kind.map(item => ruling_text(plan, minutes, item)))
+    text += section(
+      kind.plural,
+      of_kind.map(item => example_of(plan, minutes, item).in_minutes(plan)),
+    )
   }
 
   text
@@ -86,7 +98,8 @@ fn score_line(name: Str, alpha: Int?) -> Text {
 
 fn note_lines(plan: Plan, minutes: Minutes, items: [Item]) -> List<Text> {
   var lines = notes(plan, minutes, items).map(note => {
-    "{note.labels.map(label => plan.labels[label].name).join(" / ")}: {note.text} ({note.example})"
+    names = note.labels.map(label => plan.labels[label].name).join(" / ")
+    "{names}: {note.text} ({note.example.in_minutes(plan)})"
   })
 
   if not minutes.general_note.is_blank() { lines.push(unicode.trim(minutes.general_note)) }

@@ -168,3 +168,16 @@ test "whatever signs people write, and wherever, the minutes show just those" (s
   text = "a{signs.map(sign => "{Char(punctuation[Int(sign) % punctuation.size])}").join("")}é"
   expect as_viewed(minutes_saying(text)) == as_viewed(minutes_saying("WORD")).replace("WORD", text)
 }
+
+test "the minutes quote a right-to-left passage just as it was written" {
+  var meeting = Study(Plan { ..small_plan(), passages: ["Google קנתה את Waze"] })
+  meeting.set_sheet(0, 0, finished([span(0, 2)]))
+  meeting.set_sheet(1, 0, finished([]))
+  meeting.open_meeting()
+  meeting.set_note(meeting.round.items()[0].id, "Why?")
+  text = minutes_text(meeting.round, meeting.minutes else panic("the meeting is open"))
+  expect text.lines().filter(line => line.contains("Google")) == [
+    "- Red: Why? (“Google קנתה” isn't settled in passage 1.)",
+    "- “Google קנתה” isn't settled in passage 1.",
+  ]
+}

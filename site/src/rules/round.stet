@@ -3,6 +3,7 @@ import json { Json }
 import unicode
 import ./agenda { Item }
 import ./agreement { Tally }
+import ./direction { Direction }
 import ./pairing { Mark }
 import ./spans { Marks, Reading, Span }
 import ./words { Splitting, Word }
@@ -27,6 +28,13 @@ pub fn Plan.words_in(self, passage: Size) -> List<Word> {
 
 pub fn Plan.quote(self, passage: Size, span: Span) -> Text {
   words.quote(@words_in(passage)[span.from..span.to])
+}
+
+pub fn Plan.direction_of(self, passage: Size) -> Direction { Direction.of(@passages[passage]) }
+
+// A quote for a sentence on the screen.
+pub fn Plan.quote_in_sentence(self, passage: Size, span: Span) -> Text {
+  @direction_of(passage).in_sentence(@quote(passage, span))
 }
 
 pub fn Plan.fits(self, passage: Size, marked: [Span]) -> Bool {

@@ -29,7 +29,7 @@ fn settle(plan: Plan, id: ItemId, ruling: Ruling) -> Bool {
 }
 
 fn overlap_message(plan: Plan, id: ItemId, agreed: Span) -> Text {
-  "That overlaps “{plan.quote(id.passage, agreed)}”, which is already agreed."
+  "That overlaps “{plan.quote_in_sentence(id.passage, agreed)}”, which is already agreed."
 }
 
 pub view Dispute(round: Round, minutes: Minutes, item: Item) {
@@ -77,7 +77,7 @@ pub view Dispute(round: Round, minutes: Minutes, item: Item) {
 view Crossing(plan: Plan, item: Item) {
   <small class="muted">
     for mark in item.crossing key (mark.person, mark.span.from) {
-      "{plan.people[mark.person]} has “{plan.quote(item.id.passage, mark.span)}” as {plan.labels[mark.span.label].name}. "
+      "{plan.people[mark.person]} has “{plan.quote_in_sentence(item.id.passage, mark.span)}” as {plan.labels[mark.span.label].name}. "
     }
     "That has its own place in the queue."
   </small>
@@ -98,6 +98,7 @@ fn choices_for(plan: Plan, item: Item, current: Ruling?) -> List<Choice> {
 
 view Choices(plan: Plan, minutes: Minutes, item: Item) {
   live current: Ruling? = minutes.rulings.get(item.id)
+  live direction = plan.direction_of(item.id.passage)
 
   <div class="choices" role="group" aria-label="Settle it">
     for at, choice in choices_for(plan, item, @current) {
@@ -111,7 +112,7 @@ view Choices(plan: Plan, minutes: Minutes, item: Item) {
       >
         match choice.ruling {
           :keep(span) => {
-            <span class="quote">"“{plan.quote(item.id.passage, span)}”"</span>
+            <span class="quote" dir={@direction.name}>"“{plan.quote(item.id.passage, span)}”"</span>
             <LabelChip labels={plan.labels} label={span.label}/>
           }
           :drop => <span class="quote">
@@ -149,7 +150,7 @@ view Note(plan: Plan, item: Item, note: Str) {
 }
 
 view AnotherWay(plan: Plan, minutes: Minutes, item: Item, on.close) {
-  live disputed = plan.quote(item.id.passage, item.extent())
+  live disputed = plan.quote_in_sentence(item.id.passage, item.extent())
 
   fn keep(span: Span) {
     if not span.overlaps(item.extent()) {
@@ -163,6 +164,7 @@ view AnotherWay(plan: Plan, minutes: Minutes, item: Item, on.close) {
     <h2>"How should “{@disputed}” be marked?"</h2>
     <Marker
       text={plan.words_in(item.id.passage)}
+      direction={plan.direction_of(item.id.passage)}
       marks={Marks.of(minutes.agreed(item.id.passage))}
       initial={item.extent()}
       has_eraser={false}

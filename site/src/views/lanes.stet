@@ -1,5 +1,6 @@
 // A passage with a lane under each line for every reader, so that their marks can be compared.
 import unicode
+import ../rules/direction { Direction, of_letter }
 import ../rules/initials
 import ../rules/round { Plan }
 import ../rules/spans { Reading, Span }
@@ -18,9 +19,9 @@ pub view Lanes(plan: Plan, passage: Size, readings: [Reading], focus: Span? = no
   live from = max(@area.from - words_of_context, 0)
   live to = min(@area.to + words_of_context, @text.size)
   live short_names = initials.of_all(plan.people)
-  live flow = flow_of(@text[@from..@to])
+  live flow = flow_of(plan.direction_of(passage), @text[@from..@to])
 
-  <p class="passage lanes" dir="auto" style.--lanes={readings.size}>
+  <p class="passage lanes" dir={@flow.overall.name} style.--lanes={readings.size}>
     if @from > 0 { "… " }
     for run in unbroken_runs(@text, @from, @to) {
       <Unbroken
@@ -98,29 +99,22 @@ fn is_number(word: Word) -> Bool { unicode.trim_where(word.text, unicode.is_digi
 
 // Which way a passage runs, and which of its words run the other way. A word that has no letters
 // goes with the one before it.
-data Flow { is_right_to_left: Bool, is_against: List<Bool> }
+data Flow { overall: Direction, is_against: List<Bool> }
 
-fn flow_of(shown: [Word]) -> Flow {
-  directions = shown.map(word => is_right_to_left(word))
-  overall = directions.filter_map(each => each).first() else false
+fn flow_of(overall: Direction, shown: [Word]) -> Flow {
   var is_against = List<Bool>(), latest = overall
-  for direction in directions {
-    latest = direction else latest
+  for word in shown {
+    latest = word.text.chars.list().filter_map(each => of_letter(each)).first() else latest
     is_against.push(latest != overall)
   }
 
-  Flow { is_right_to_left: overall, is_against }
-}
-
-fn is_right_to_left(word: Word) -> Bool? {
-  letter = try word.text.chars.list().first_where(each => unicode.is_letter(each))
-  unicode.script(letter) is :arabic | :hebrew | :syriac | :thaana | :nko | :adlam
+  Flow { overall, is_against }
 }
 
 // Room is added on the side where the passage goes on, so it comes before the punctuation that ends
 // these words, unless they're in a phrase that runs the other way.
 fn Flow.ends_in_room(self, from: Size, to: Size) -> Bool {
-  if to - from > 1 and @is_right_to_left { return false }
+  if to - from > 1 and @overall == :rtl { return false }
   not @is_against[to - 1] or (@is_against.get(to - 2) != true and @is_against.get(to) != true)
 }
 

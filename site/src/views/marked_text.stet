@@ -1,5 +1,6 @@
 // A passage with one set of spans highlighted, each under the name of its label.
 import browser
+import ../rules/direction { Direction }
 import ../rules/flags { Flag, Place }
 import ../rules/round { Label }
 import ../rules/spans { Span }
@@ -24,11 +25,12 @@ fn runs_of(word_count: Size, marked: [Span]) -> List<Run> {
 // Draw it inside a `ClearNames`.
 pub view MarkedText(
   text: [Word],
+  direction: Direction,
   marked: [Span],
   labels: [Label],
   word: view(Size) = view(at) { {text[at].text} },
 ) {
-  <p class="passage marked" dir="auto">
+  <p class="passage marked" dir={direction.name}>
     for run in runs_of(text.size, marked) {
       {text[run.from].before}
       if run.label is some(label) {

@@ -2,6 +2,7 @@
 import icons { Icon }
 import unicode
 import widgets/shortcuts { Command }
+import ../rules/direction { Direction }
 import ../rules/round { Label }
 import ../rules/selection { Selection }
 import ../rules/spans { Marks, Span }
@@ -29,6 +30,7 @@ pub fn commands(labels: [Label]) -> List<Command<MarkerKey>> {
 
 pub view Marker(
   text: [Word],
+  direction: Direction,
   marks: Marks,
   labels: [Label],
   initial: Span? = none,
@@ -118,7 +120,7 @@ pub view Marker(
   <div class="marker" tabindex="-1" on.keydown={press_key(event)}>
     <div id="marker" role="application" aria-label="Words to mark" tabindex="0" autofocus>
       <ClearNames>
-        <MarkedText text={text} marked={marks.spans} labels={labels}>
+        <MarkedText text={text} direction={direction} marked={marks.spans} labels={labels}>
           view word(at) {
             <span
               id="word-{at}"
@@ -136,6 +138,7 @@ pub view Marker(
     </div>
     <Pens
       text={text}
+      direction={direction}
       marks={marks}
       labels={labels}
       area={@area}
@@ -147,6 +150,7 @@ pub view Marker(
 
 view Pens(
   text: [Word],
+  direction: Direction,
   marks: Marks,
   labels: [Label],
   area: Span?,
@@ -156,7 +160,8 @@ view Pens(
   <div class="pens">
     <p class="muted" role="status">
       if area is some(span) {
-        "Choose a label for “{unicode.truncate(words.quote(text[span.from..span.to]), 48)}”."
+        quote = unicode.truncate(words.quote(text[span.from..span.to]), 48)
+        "Choose a label for “{direction.in_sentence(quote)}”."
       } else {
         <span class="for-mouse">"Click a word or drag across several, then choose a label."</span>
         <span class="for-touch">"Tap the first word and the last, then a label."</span>

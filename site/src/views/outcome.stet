@@ -74,6 +74,7 @@ view AgreedLabels(round: Round, minutes: Minutes, items: [Item], on.discuss: Lis
         </small>
         <MarkedText
           text={round.plan.words_in(passage)}
+          direction={round.plan.direction_of(passage)}
           marked={minutes.agreed(passage)}
           labels={round.plan.labels}
         />
@@ -96,7 +97,7 @@ view Notes(plan: Plan, minutes: Minutes, items: [Item]) {
           for label in note.labels { <LabelChip labels={plan.labels} label={label}/> }
         </div>
         <p>{note.text}</p>
-        <small class="muted">{note.example}</small>
+        <small class="muted">{note.example.on_screen(plan)}</small>
       </div>
     }
     <label class="ruled">

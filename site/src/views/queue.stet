@@ -4,6 +4,7 @@ import extra/tree_view
 import widgets/dialog
 import widgets/toasts
 import ../rules/agenda { Item, ItemId, Kind }
+import ../rules/direction { Direction }
 import ../rules/majority
 import ../rules/minutes { Minutes }
 import ../rules/round { Plan, Round }
@@ -96,6 +97,7 @@ fn branches(texts: [List<words.Word>], minutes: Minutes, items: [Item]) -> List<
 
 view ByKind(plan: Plan, minutes: Minutes, items: [Item], current: ItemId?, on.pick: ItemId) {
   live texts = plan.passages.map(passage => words.split(passage, plan.splitting))
+  live directions = plan.passages.map(passage => Direction.of(passage))
   live selected = items.find_where(item => item.id == current).map(at => "{at}")
 
   <tree_view.Tree
@@ -110,7 +112,7 @@ view ByKind(plan: Plan, minutes: Minutes, items: [Item], current: ItemId?, on.pi
         is_settled = minutes.rulings.has(items[at].id)
         <span class="entry" class.settled={is_settled}>
           <Icon name={if is_settled { icons.circle_check } else { icons.circle }}/>
-          <span>{row.label}</span>
+          <span dir={@directions[items[at].id.passage].name}>{row.label}</span>
           if is_settled { <span class="sr-only">", settled"</span> }
         </span>
       } else {

@@ -1,5 +1,6 @@
-import test_tabs { css }
-import ./steps { example_disputes, marked_as, settle_as }
+import test_tabs { BrowserTab, css }
+import ../rules/helpers { span }
+import ./steps { example_disputes, marked_as, meeting_of, save_by, settle_as }
 
 with test_tabs
 
@@ -40,4 +41,43 @@ test "the next round has the notes in its guidelines, and replaces a draft only 
   expect tab.value("Guideline 2") == "A company, club or public body.\nA team isn't a place."
   expect tab.value("Guideline 3").ends_with("map.\nA team isn't a place.")
   expect tab.value("Passages") == ""
+}
+
+// Only Ann marked "Jordan", as a Person. The meeting has made it a Place, and noted why.
+fn jordan() -> BrowserTab {
+  tab = meeting_of(["Ann", "Bo"], ["Person", "Place"], "We saw Jordan", [[span(2, 3)]])
+  for target in ["Disputes", "Mark it another way", "Label as Place"] { tab.click(target) }
+  tab.type("What should they add?", "Countries count")
+  tab
+}
+
+// Goes from the dispute to the next round, and returns the note's line in the minutes.
+fn expect_filed_under(tab: BrowserTab, labels: [Text]) -> Text {
+  expect tab.texts(css(".as-written .label-chip")) == labels
+  tab.click("Outcome")
+  expect tab.texts(css(".note .label-chip")) == labels
+  lines = save_by(tab, "Minutes").text().lines().filter(line => line.contains("Countries count"))
+  tab.click("Plan the next round")
+  for at, label in ["Person", "Place"] {
+    expect tab.value("Guideline {at + 1}") == if labels.has(label) { "Countries count" } else { "" }
+  }
+
+  lines.join("\n")
+}
+
+test "a note also goes under the label that its dispute was settled with" {
+  expect expect_filed_under(jordan(), ["Person", "Place"])
+    == "- Person / Place: Countries count (“Jordan” is marked Place in passage 1.)"
+}
+
+test "a note loses the added label when its dispute is reopened or settled otherwise" {
+  (step, outcome) = each(
+    (Text("Reopen"), "isn't settled"),
+    (css(".choice:last-child"), "gets no span of its own"),
+    (css(".choice:first-child"), "is marked Person"),
+  )
+  tab = jordan()
+  tab.click(step)
+  expect expect_filed_under(tab, ["Person"])
+    == "- Person: Countries count (“Jordan” {outcome} in passage 1.)"
 }

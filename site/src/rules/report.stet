@@ -13,6 +13,14 @@ pub data Note { labels: List<Size>, text: Text, example: Example }
 pub type Example { passage: Size, span: Span, outcome: Text }
 
 pub fn notes(plan: Plan, minutes: Minutes, items: [Item]) -> List<Note> {
+  // A note always goes under the label that its dispute was settled with.
+  claim every item in items {
+    text = unicode.trim(minutes.note_on(item.id))
+    if minutes.rulings.get(item.id) is some(:keep(kept)) and not text.is_empty() {
+      any note in result { note.text == text and note.labels.has(kept.label) }
+    }
+  }
+
   var written = List<Note>()
   for item in items {
     text = minutes.note_on(item.id)

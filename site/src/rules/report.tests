@@ -1,5 +1,7 @@
+import ./draft { Draft }
 import ./fixtures { saved_meeting }
-import ./helpers { finished, small_plan, span }
+import ./helpers { Few, Team, finished, small_plan, span, study_of }
+import ./minutes { Overlap, Ruling }
 import ./study { Study }
 import ./study_file
 
@@ -180,4 +182,44 @@ test "the minutes quote a right-to-left passage just as it was written" {
     "- Red: Why? (“Google קנתה” isn't settled in passage 1.)",
     "- “Google קנתה” isn't settled in passage 1.",
   ]
+}
+
+// Each item in turn is left open, left unmarked, or given one of the labels, and gets its own note.
+test "however disputes are settled, each note is once in just its own labels' guidelines" (
+  team: Team,
+  choices: List<(Bool, Few?)>,
+) {
+  people = List.filled_by(team.size, at => "Person {at}")
+  work = team.spans().map(spans => List.filled(1, finished(spans)))
+  var meeting = study_of(Plan { ..small_plan(), people }, work)
+  meeting.open_meeting()
+  items = meeting.round.items()
+  for at, (is_settled, label) in choices[..min(choices.size, items.size)] {
+    meeting.reopen(items[at].id)
+    meeting.set_note(items[at].id, "Note {at}")
+    ruling = if label is some(chosen) {
+      Ruling.keep(Span { ..items[at].extent(), label: chosen })
+    } else {
+      :drop
+    }
+
+    if is_settled {
+      meeting.settle(items[at].id, ruling) catch Overlap(_) {}
+    }
+  }
+
+  held = meeting.minutes else panic("the meeting is open")
+  next = Draft.following(meeting.round.plan, notes(meeting.round.plan, held, items))
+  for at, item in items[..min(choices.size, items.size)] {
+    var names = List<Text>()
+    for position, label in next.labels {
+      is_its_own = item.labels().has(position)
+        or (held.rulings.get(item.id) is some(:keep(kept)) and kept.label == position)
+      expect label.guideline.lines().count(line => line == "Note {at}")
+        == if is_its_own { 1 } else { 0 }
+      if is_its_own { names.push(label.name) }
+    }
+
+    expect minutes_text(meeting.round, held).contains("\n- {names.join(" / ")}: Note {at} (")
+  }
 }

@@ -283,9 +283,16 @@ pub fn Item.outsiders(self) -> List<Size> {
   distinct(@missed_by + @crossing.map(mark => mark.person))
 }
 
-fn distinct(positions: [Size]) -> List<Size> {
+pub fn distinct(positions: [Size]) -> List<Size> {
+  claim every position: Size { result.has(position) == positions.has(position) }
+  claim every at in 1..result.size { result[at - 1] < result[at] }
+
   var found = List<Size>()
   for position in positions {
+    invariant every later in 0..found.size {
+      every earlier in 0..later { found[earlier] != found[later] }
+    }
+
     if not found.has(position) { found.push(position) }
   }
 

@@ -99,6 +99,22 @@ pub fn Minutes.open_count(self, items: [Item]) -> Int {
 
 pub fn Minutes.note_on(self, id: ItemId) -> Text { @notes.get(id) else "" }
 
+// The labels that an item's note goes under: those at stake, and the one that it's settled with.
+pub fn Minutes.labels_for(self, item: Item) -> List<Size> {
+  claim every label: Size {
+    result.has(label)
+      == (item.labels().has(label)
+        or (@rulings.get(item.id) is some(:keep(kept)) and kept.label == label))
+  }
+
+  // Each comes once, in the setup's order.
+  claim every at in 1..result.size { result[at - 1] < result[at] }
+
+  var labels = item.labels()
+  if @rulings.get(item.id) is some(:keep(kept)) { labels.push(kept.label) }
+  agenda.distinct(labels)
+}
+
 // A passage's agreed spans, in the order of the text.
 pub fn Minutes.agreed(self, passage: Size) -> List<Span> {
   claim every span: Span {

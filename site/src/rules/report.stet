@@ -26,7 +26,7 @@ pub fn notes(plan: Plan, minutes: Minutes, items: [Item]) -> List<Note> {
     text = minutes.note_on(item.id)
     if unicode.trim(text).is_empty() { continue }
     written.push(Note {
-      labels: item.labels(),
+      labels: minutes.labels_for(item),
       text: unicode.trim(text),
       example: example_of(plan, minutes, item),
     })

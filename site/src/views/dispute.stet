@@ -68,7 +68,7 @@ pub view Dispute(round: Round, minutes: Minutes, item: Item) {
       }
     }
   </div>
-  <Note plan={@plan} item={item} note={minutes.note_on(item.id)}/>
+  <Note plan={@plan} minutes={minutes} item={item}/>
   if @is_marking {
     <AnotherWay plan={@plan} minutes={minutes} item={item} on.close={@is_marking = false}/>
   }
@@ -126,11 +126,11 @@ view Choices(plan: Plan, minutes: Minutes, item: Item) {
   </div>
 }
 
-view Note(plan: Plan, item: Item, note: Str) {
+view Note(plan: Plan, minutes: Minutes, item: Item) {
   <div class="ruled guidance">
     <div class="as-written">
       <strong>"The guidelines say"</strong>
-      for label in item.labels() {
+      for label in minutes.labels_for(item) {
         guideline = plan.labels[label].guideline
         <p>
           <LabelChip labels={plan.labels} label={label}/> " "
@@ -142,7 +142,7 @@ view Note(plan: Plan, item: Item, note: Str) {
       <strong>"What should they add?"</strong>
       <textarea
         placeholder="A rule that would settle this next time"
-        value={note}
+        value={minutes.note_on(item.id)}
         on.input={shelf.set_note(item.id, value)}
       ></textarea>
     </label>

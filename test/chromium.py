@@ -138,9 +138,9 @@ class Window:
             release.set()
         assert "exceptionDetails" not in (answer := reply.result(PATIENCE)), answer
 
-    def resize(self, width):
+    def resize(self, width, height=800, density=1):
         self.call("Emulation.setDeviceMetricsOverride",
-                  width=width, height=800, deviceScaleFactor=1, mobile=False)
+                  width=width, height=height, deviceScaleFactor=density, mobile=False)
         self.wait_for(f"innerWidth == {width}")
 
     def visit(self, address):

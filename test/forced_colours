@@ -81,13 +81,52 @@ def selected_words(window, screen):
             yield f"In {screen}, “{word}” goes from {plain} to {shade}, with a contrast of {contrast:.1f}."
 
 
+def unreadable(window, screen):
+    """Every piece of text that's in sight, and every name, apart from those of disabled controls."""
+    window.run(f"""{{
+        const top = document.querySelector('dialog[open]') ?? document.body
+        const walker = document.createTreeWalker(top, NodeFilter.SHOW_TEXT)
+        const nodes = [...top.querySelectorAll('.flag')]
+        while (walker.nextNode()) {{
+            if (/[A-Za-z0-9]/.test(walker.currentNode.data)) nodes.push(walker.currentNode)
+        }}
+        window.shown = nodes.filter(node => {{
+            const box = {LETTERS}(node), parent = node.parentElement
+            return box && box[2] > 2 && !parent.closest(':disabled, .sr-only')
+                && parent.checkVisibility({{contentVisibilityAuto: true, visibilityProperty: true}})
+                && box[1] > 0 && box[1] + box[3] < innerHeight
+        }})
+    }}""")
+    texts = window.run("shown.map(node => node.dataset?.name ?? node.data)")
+    assert len(texts) > 10, screen
+    for text, (_, contrast) in zip(texts, measure(window, f"shown.map({LETTERS})")):
+        if contrast < 4.5:
+            yield f"In {screen}, “{text}” has a contrast of {contrast:.1f}."
+
+
 def faults(window):
+    yield from unreadable(window, "the first screen")
     yield from chosen_ruling(window)
+    yield from unreadable(window, "a dispute")
     press(window, "Mark it another way")
     yield from selected_words(window, "Mark it another way")
+    yield from unreadable(window, "Mark it another way")
+    press(window, "Cancel")
+    for part in ["Agreement", "Outcome", "Marks"]:
+        press(window, part)
+        yield from unreadable(window, part)
+
+    window.visit("/?new")
+    yield from unreadable(window, "the form")
     window.visit("/")
-    press(window, "Take a turn in the example", "Take Ben", "I'm Ben")
+    press(window, "Take a turn in the example")
+    window.wait_for(find(".lobby"))
+    yield from unreadable(window, "the screen between turns")
+    press(window, "Take Ben", "I'm Ben")
     yield from selected_words(window, "a turn")
+    yield from unreadable(window, "a turn")
+    press(window, "Mark as unfinished")
+    yield from unreadable(window, "an unfinished turn")
 
 
 with Browser() as browser:

@@ -30,3 +30,14 @@ h2 { outline: none; scroll-margin-top: 2rem; }
 .guidance { grid-template-columns: repeat(auto-fit, minmax(15rem, 1fr)); gap: 1.25rem; align-items: start; }
 .as-written { display: grid; gap: 0.5rem; white-space: pre-line; overflow-wrap: anywhere; }
 .roomy { width: min(50rem, 100vw - 1.5rem); max-width: none; }
+
+/* The words keep the other choices' colours, so a thick border says which is chosen. */
+@media (forced-colors: active) {
+  .choice:enabled[aria-pressed="true"] {
+    forced-color-adjust: auto;
+    padding: calc(0.8rem - 4px) calc(0.9rem - 4px);
+    border: 5px solid Highlight;
+    background: ButtonFace;
+    color: ButtonText;
+  }
+}

@@ -48,3 +48,9 @@ mark {
 }
 
 .flag::before { content: attr(data-name); }
+
+/* A name is above its highlight, so it can't have the colour of the words on that. */
+@media (forced-colors: active) {
+  .flag { color: CanvasText; }
+  .pole { background: CanvasText; }
+}

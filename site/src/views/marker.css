@@ -14,6 +14,10 @@
   box-shadow: 0.14em 0 var(--shade), -0.14em 0 var(--shade);
 }
 
+@media (forced-colors: active) {
+  .word.selected { --shade: Highlight; forced-color-adjust: none; color: HighlightText; }
+}
+
 /* The labels stay within reach while a long passage is scrolled. */
 .pens { position: sticky; bottom: 0; display: grid; gap: 0.6rem; padding-block: 0.5rem; background: var(--card); --gap: 0.5rem; }
 

@@ -404,3 +404,16 @@ test "a count that was lost in a crash delays one save, and no more" {
   tab.reload()
   expect tab.is_visible("2 of 12 disputes settled") and tab.browser_messages().is_empty()
 }
+
+test "settling by majority waits for a tab that's behind, even if its screen is left meanwhile" {
+  (tab, newer) = tab_that_is_behind()
+  for target in ["Settle by majority", "Settle", each("Outcome", "Coding Agreement Meeting")] {
+    tab.click(target)
+  }
+
+  hear(tab, newer)
+  expect tab.is_visible("Settled 9 disputes by majority. 3 are still open.")
+  tab.visit("/?study=1")
+  tab.click("Outcome")
+  expect tab.is_visible("9 of 12 disputes settled") and tab.texts(css(".note p")) == ["No titles."]
+}

@@ -1,5 +1,8 @@
 # Reviews
 
+Bugs 1 to 4 have since been fixed, and a note now goes to the label that the meeting chose. The owner
+left the other questions as they were, and README.md has them under Known limits.
+
 ## 2027-01-08, at f0c42ee
 
 I drove the built page in Chromium with real clicks, keys, touches and storage, and found two bugs.

@@ -1,6 +1,6 @@
 import ./helpers {
-  Few, SmallSpan, Team, anns_work, bos_work, finished, marks_of, small_plan, span, study_of,
-  trips_plan,
+  Few, SmallSpan, Team, anns_work, bos_work, finished, in_meeting, marks_of, numbered_people,
+  small_plan, span, study_of, trips_plan,
 }
 import ./round { Label }
 import ./spans { Marks }
@@ -49,8 +49,7 @@ test "a file is refused for any difference in its setup but the title and the pe
 
 test "nothing is collected from an open meeting, or into one" {
   var waiting = study_of(trips_plan(), [anns_work()])
-  var meeting = study_of(trips_plan(), [[], bos_work()])
-  meeting.open_meeting()
+  var meeting = in_meeting(study_of(trips_plan(), [[], bos_work()]))
   expect waiting.collect(meeting, []) fails Refusal.file_meeting
   expect meeting.collect(waiting, []) fails Refusal.own_meeting
 }
@@ -106,7 +105,7 @@ fn sheets_for(all: [Work], people: [Int]) -> List<List<Sheet>> {
 
 test "collecting matches a plain model" (own: [Work], offered: [Work], uses_file: Bool) {
   in_file: List<Int> = [3, 1, 2, 0]
-  plan = Plan { ..small_plan(), people: ["Ana", "Zoé"] }
+  plan = small_plan(people: ["Ana", "Zoé"])
   var here = study_of(plan, sheets_for(own, [0, 1]))
   file = study_of(
     Plan { ..plan, title: "Other", people: in_file.map(who => spellings[who].1) },
@@ -145,7 +144,7 @@ test "marks that were collected give the scores and disputes of marks made on on
   team: Team,
   is_finished: [Bool],
 ) {
-  plan = Plan { ..small_plan(), people: List.filled_by(team.size, at => "Person {at}") }
+  plan = small_plan(people: numbered_people(team.size))
   spans = team.spans()
   together = study_of(plan, List.filled_by(team.size, person => [
     finished(spans[person]),

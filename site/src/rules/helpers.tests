@@ -1,4 +1,6 @@
-// Small values for the tests of the rules, so that generated spans often overlap.
+// The spans, plans and studies that tests are built from. The generated ones are small, so that
+// their spans often overlap.
+import ./minutes { Minutes }
 import ./round { Label, Plan, Sheet }
 import ./spans { Marks, Reading, Span }
 import ./study { Study }
@@ -35,28 +37,43 @@ pub fn Team.spans(self) -> List<List<Span>> {
   people.map(marks => marks.spans)
 }
 
-// Three labels, three people, and two passages of ten words.
-pub fn small_plan() -> Plan {
+const three_people: List<Text> = ["Ana", "Ben", "Cy"]
+const three_labels: List<Text> = ["Red", "Green", "Blue"]
+
+pub fn numbered_people(count: Size) -> List<Text> { List.filled_by(count, at => "Person {at}") }
+
+pub fn plan_for(
+  passages: [Text],
+  people: [Text] = three_people,
+  labels: [Text] = three_labels,
+) -> Plan {
   Plan {
     title: "Letters",
-    labels: ["Red", "Green", "Blue"].map(name => Label { name }),
-    people: ["Ana", "Ben", "Cy"],
-    passages: ["a b c d e f g h i j", "k l m n o p q r s t"],
+    labels: labels.map(name => Label { name }),
+    people,
+    passages,
     splitting: :elisions,
   }
 }
 
+// Three labels, and two passages of ten words.
+pub fn small_plan(people: [Text] = three_people) -> Plan {
+  plan_for(["a b c d e f g h i j", "k l m n o p q r s t"], people: people)
+}
+
+// A span over every word of the first passage.
+pub fn whole_span(plan: Plan, label: Size = 0) -> Span { span(0, plan.words_in(0).size, label) }
+
 pub fn finished(spans: [Span]) -> Sheet { Sheet { marks: Marks.of(spans), is_finished: true } }
 
-// The labels are Person and Place, and nobody has marked anything.
-pub fn trips_plan() -> Plan {
-  Plan {
-    title: "Trips",
-    labels: ["Person", "Place"].map(name => Label { name }),
-    people: ["Ann", "Bo"],
-    passages: ["Kim Lee went to Paris", "Ana left Rome today", "Nothing happened here"],
-    splitting: :elisions,
-  }
+const three_trips: List<Text> = [
+  "Kim Lee went to Paris",
+  "Ana left Rome today",
+  "Nothing happened here",
+]
+
+pub fn trips_plan(passages: [Text] = three_trips) -> Plan {
+  Plan { ..plan_for(passages, people: ["Ann", "Bo"], labels: ["Person", "Place"]), title: "Trips" }
 }
 
 // The first people have these sheets, for the first passages.
@@ -68,6 +85,24 @@ pub fn study_of(plan: Plan, work: [List<Sheet>]) -> Study {
 
   made
 }
+
+// The first people have finished the first passage with these marks, and the rest haven't begun.
+pub fn marked_by(plan: Plan, marked: [List<Span>]) -> Study {
+  study_of(plan, marked.map(spans => List.filled(1, finished(spans))))
+}
+
+pub fn in_meeting(take held: Study) -> Study {
+  held.open_meeting()
+  held
+}
+
+// Everyone has finished the first passage. The first people have these marks, and the rest have
+// none.
+pub fn meeting_of(plan: Plan, marked: [List<Span>]) -> Study {
+  in_meeting(marked_by(plan, List.filled_by(plan.people.size, at => marked.get(at) else [])))
+}
+
+pub fn minutes_of(held: Study) -> Minutes { held.minutes else panic("the meeting is open") }
 
 // In Trips, "Kim Lee" and "Ana" are people, and "Paris" and "Rome" are places.
 pub fn anns_work() -> List<Sheet> {
@@ -82,15 +117,14 @@ pub fn bos_work() -> List<Sheet> {
 // The meeting has just opened, with five disputes. Only "New York" has no majority.
 pub fn visits() -> Study {
   plan = Plan {
-    ..trips_plan(),
+    ..trips_plan(passages: ["Kim Lee flew from Paris to New York today", "Ana left Rome"]),
     title: "Visits",
     people: ["Ann", "Bo", "Cy", "Dee"],
-    passages: ["Kim Lee flew from Paris to New York today", "Ana left Rome"],
   }
 
   (kim_lee, paris, new_york, york) = (span(0, 2), span(4, 5, 1), span(6, 8, 1), span(7, 8, 1))
   (ana, rome) = (span(0, 1), span(2, 3, 1))
-  var held = study_of(plan, [
+  in_meeting(study_of(plan, [
     [finished([kim_lee, span(4, 5), new_york]), finished([ana, rome])],
     [finished([kim_lee, paris, new_york]), finished([ana, rome])],
     [finished([kim_lee, paris, york]), finished([rome])],
@@ -98,8 +132,5 @@ pub fn visits() -> Study {
       finished([span(0, 1), paris, york, span(8, 9, 1)]),
       Sheet { marks: Marks.of([span(0, 1, 1)]) },
     ],
-  ])
-
-  held.open_meeting()
-  held
+  ]))
 }

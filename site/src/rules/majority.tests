@@ -1,18 +1,11 @@
-import ./helpers { FewWords, SmallSpan, Team, finished, small_plan, span, study_of, visits }
-import ./round { Plan, Sheet }
+import ./helpers {
+  FewWords, SmallSpan, Team, in_meeting, meeting_of, minutes_of, numbered_people, small_plan, span,
+  study_of, visits,
+}
+import ./round { Sheet }
 import ./spans { Marks, Span }
 import ./study { Study }
 
-// Each person has one of these sheets for the first passage.
-fn meeting_with(sheets: [Sheet]) -> Study {
-  people = List.filled_by(sheets.size, at => "Person {at}")
-  var held = study_of(Plan { ..small_plan(), people }, sheets.map(sheet => [sheet]))
-  held.open_meeting()
-  held
-}
-
-fn meeting_of(people: [List<Span>]) -> Study { meeting_with(people.map(spans => finished(spans))) }
-fn minutes_of(held: Study) -> Minutes { held.minutes else panic("the meeting is open") }
 fn disputes_of(held: Study) -> List<Item> { agenda.queue(held.round.items()) }
 fn offer_for(held: Study) -> List<ItemId> { offer(minutes_of(held), held.round, disputes_of(held)) }
 
@@ -22,7 +15,9 @@ fn accepted(take held: Study) -> List<Ruling?> {
   disputes_of(held).map(item => minutes_of(held).rulings.get(item.id))
 }
 
-fn after(people: [List<Span>]) -> List<Ruling?> { accepted(meeting_of(people)) }
+fn after(marked: [List<Span>]) -> List<Ruling?> {
+  accepted(meeting_of(small_plan(people: numbered_people(marked.size)), marked))
+}
 
 test "more than half of those who finished is a majority, and exactly half isn't" {
   expect accepted(visits())
@@ -44,7 +39,7 @@ test "a word that was marked as part of a longer span wasn't left unmarked" {
 
 test "a majority's span that overlaps an agreed one is neither offered nor settled" {
   apart: List<Span> = [span(0, 1), span(2, 3)]
-  var held = meeting_of([[span(0, 3)], apart, apart])
+  var held = meeting_of(small_plan(), [[span(0, 3)], apart, apart])
   offered = offer_for(held)
   held.settle(offered[0], :keep(span(0, 3)))
   before = copy held
@@ -94,7 +89,8 @@ test "it's the same as picking each open dispute's majority by hand, in any orde
     is_finished: person < 2 or not unfinished.any(other => other == person),
   })
 
-  var held = meeting_with(sheets)
+  plan = small_plan(people: numbered_people(sheets.size))
+  var held = in_meeting(study_of(plan, sheets.map(sheet => [sheet])))
   disputes = disputes_of(held)
   for (at, small) in earlier {
     item = disputes.get(at) else continue

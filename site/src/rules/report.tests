@@ -1,22 +1,24 @@
 import ./draft { Draft }
 import ./fixtures { saved_meeting }
-import ./helpers { Few, Team, finished, small_plan, span, study_of }
+import ./helpers {
+  Few, Team, finished, in_meeting, marked_by, meeting_of, minutes_of, numbered_people, plan_for,
+  small_plan, span, study_of, whole_span,
+}
 import ./minutes { Overlap, Ruling }
 import ./study { Study }
 import ./study_file
 
 // The second passage has only one reader, and the miss is left unsettled.
 fn held() -> (Round, Minutes) {
-  var meeting = Study(Plan { ..small_plan(), passages: ["🐐 and “Zoë Day”, too", "Alone"] })
-  meeting.set_sheet(0, 0, finished([span(2, 4), span(4, 5)]))
-  meeting.set_sheet(1, 0, finished([span(2, 4, 1)]))
-  meeting.set_sheet(0, 1, finished([span(0, 1)]))
-  meeting.open_meeting()
+  var meeting = in_meeting(study_of(plan_for(["🐐 and “Zoë Day”, too", "Alone"]), [
+    [finished([span(2, 4), span(4, 5)]), finished([span(0, 1)])],
+    [finished([span(2, 4, 1)])],
+  ]))
   clash = meeting.round.items()[0].id
   meeting.settle(clash, :keep(span(2, 4, 1)))
   meeting.set_note(clash, " Names are green.\nAlways. ")
   meeting.set_note(none, "Meet again.")
-  (meeting.round, meeting.minutes else panic("the meeting is open"))
+  (meeting.round, minutes_of(meeting))
 }
 
 test "the agreed labels count characters, and own up to what's unsettled" {
@@ -78,7 +80,7 @@ test "the minutes' scores are those of the whole team" {
 }
 
 test "the agreed labels have every compared passage, each with its own spans and open disputes" {
-  var meeting = Study(Plan { ..small_plan(), passages: List.filled(30, "a b") })
+  var meeting = Study(plan_for(List.filled(30, "a b")))
   var expected = List<AgreedPassage>()
   for passage in 0..30 {
     label = passage % 3
@@ -94,7 +96,7 @@ test "the agreed labels have every compared passage, each with its own spans and
   }
 
   meeting.open_meeting()
-  lines = agreed_lines(meeting.round, meeting.minutes else panic("the meeting is open")).lines()
+  lines = agreed_lines(meeting.round, minutes_of(meeting)).lines()
   expect lines.map(line => json.decode<AgreedPassage>(line)) == expected
 }
 
@@ -107,10 +109,8 @@ test "in any text, each agreed span's offsets cut out just its words" (
   split = words.split(passage, splitting)
   var marked = List<Span>()
   for from in (if skip { 1 } else { 0 })..split.size - 1 by 2 { marked.push(span(from, from + 2)) }
-  var meeting = Study(Plan { ..small_plan(), passages: [passage], splitting })
-  for person in 0..2 { meeting.set_sheet(person, 0, finished(marked)) }
-  meeting.open_meeting()
-  line = agreed_lines(meeting.round, meeting.minutes else panic("the meeting is open"))
+  meeting = in_meeting(marked_by(Plan { ..plan_for([passage]), splitting }, [marked, marked]))
+  line = agreed_lines(meeting.round, minutes_of(meeting))
   found = json.decode<AgreedPassage>(line)
   expect found.text == passage and found.spans.size == marked.size
   for at, agreed in found.spans {
@@ -122,22 +122,18 @@ test "in any text, each agreed span's offsets cut out just its words" (
 
 // The minutes of a meeting in which everything that people can write is this text.
 fn minutes_saying(text: Str) -> Text {
-  var meeting = Study(Plan {
+  plan = Plan {
     title: text,
     labels: [round.Label { name: text }],
     people: [text, "Ben"],
     passages: [text],
-  })
-
-  // Both mark all of it, so the scores don't depend on how many words it has.
-  for person in 0..2 {
-    meeting.set_sheet(person, 0, finished([span(0, meeting.round.plan.words_in(0).size)]))
   }
 
-  meeting.open_meeting()
+  // Both mark all of it, so the scores don't depend on how many words it has.
+  var meeting = meeting_of(plan, [[whole_span(plan)], [whole_span(plan)]])
   meeting.set_note(meeting.round.items()[0].id, text)
   meeting.set_note(none, text)
-  minutes_text(meeting.round, meeting.minutes else panic("the meeting is open"))
+  minutes_text(meeting.round, minutes_of(meeting))
 }
 
 test "a tag or an underscore in a quote isn't taken for Markdown" {
@@ -172,12 +168,9 @@ test "whatever signs people write, and wherever, the minutes show just those" (s
 }
 
 test "the minutes quote a right-to-left passage just as it was written" {
-  var meeting = Study(Plan { ..small_plan(), passages: ["Google קנתה את Waze"] })
-  meeting.set_sheet(0, 0, finished([span(0, 2)]))
-  meeting.set_sheet(1, 0, finished([]))
-  meeting.open_meeting()
+  var meeting = in_meeting(marked_by(plan_for(["Google קנתה את Waze"]), [[span(0, 2)], []]))
   meeting.set_note(meeting.round.items()[0].id, "Why?")
-  text = minutes_text(meeting.round, meeting.minutes else panic("the meeting is open"))
+  text = minutes_text(meeting.round, minutes_of(meeting))
   expect text.lines().filter(line => line.contains("Google")) == [
     "- Red: Why? (“Google קנתה” isn't settled in passage 1.)",
     "- “Google קנתה” isn't settled in passage 1.",
@@ -189,10 +182,7 @@ test "however disputes are settled, each note is once in just its own labels' gu
   team: Team,
   choices: List<(Bool, Few?)>,
 ) {
-  people = List.filled_by(team.size, at => "Person {at}")
-  work = team.spans().map(spans => List.filled(1, finished(spans)))
-  var meeting = study_of(Plan { ..small_plan(), people }, work)
-  meeting.open_meeting()
+  var meeting = meeting_of(small_plan(people: numbered_people(team.size)), team.spans())
   items = meeting.round.items()
   for at, (is_settled, label) in choices[..min(choices.size, items.size)] {
     meeting.reopen(items[at].id)
@@ -208,7 +198,7 @@ test "however disputes are settled, each note is once in just its own labels' gu
     }
   }
 
-  held = meeting.minutes else panic("the meeting is open")
+  held = minutes_of(meeting)
   next = Draft.following(meeting.round.plan, notes(meeting.round.plan, held, items))
   for at, item in items[..min(choices.size, items.size)] {
     var names = List<Text>()

@@ -1,4 +1,6 @@
-import ./helpers { SmallSpan, Team, finished, marks_of, small_plan, span }
+import ./helpers {
+  SmallSpan, Team, finished, marks_of, numbered_people, plan_for, small_plan, span,
+}
 
 // Ana and Ben finish both passages, and Cy finishes only the first.
 fn round_without_cy() -> Round {
@@ -32,12 +34,7 @@ test "the marks on an unfinished passage change no score and no item" (marks: [S
 }
 
 test "the last of many passages counts as much as the first, and so does the last person" {
-  var round = Round(Plan {
-    ..small_plan(),
-    people: List.filled_by(12, at => "Person {at}"),
-    passages: List.filled(120, "a b"),
-  })
-
+  var round = Round(plan_for(List.filled(120, "a b"), people: numbered_people(12)))
   for person in 0..12 {
     for passage in 0..120 { round.set_sheet(person, passage, finished([span(0, 1)])) }
   }
@@ -58,7 +55,7 @@ test "a passage is compared as if those who didn't finish it weren't in the team
   team: Team,
   unfinished: u8,
 ) {
-  plan = Plan { ..small_plan(), people: [] }
+  plan = small_plan(people: [])
   var whole = Round(plan), finishers = Round(plan)
   for person, marked in team.spans() {
     is_finished = ((unfinished >> person) & 1) == 0

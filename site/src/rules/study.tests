@@ -1,17 +1,18 @@
-import ./helpers { Few, FewWords, SmallSpan, finished, marks_of, small_plan, span }
+import ./helpers {
+  Few, FewWords, SmallSpan, finished, in_meeting, marked_by, marks_of, minutes_of, small_plan, span,
+}
 import ./minutes { Overlap }
 import ./spans
 
 // Ana has one span where Ben has two, and they agree on the last word.
 fn opened() -> Study {
-  var study = Study(small_plan())
-  study.set_sheet(0, 0, finished([span(0, 3), span(9, 10)]))
-  study.set_sheet(1, 0, finished([span(0, 2), span(2, 3, 1), span(9, 10)]))
-  study.open_meeting()
-  study
+  in_meeting(marked_by(small_plan(), [
+    [span(0, 3), span(9, 10)],
+    [span(0, 2), span(2, 3, 1), span(9, 10)],
+  ]))
 }
 
-fn Study.agreed(self) -> List<spans.Span> { @minutes?.agreed(0) else panic("the meeting is open") }
+fn Study.agreed(self) -> List<spans.Span> { minutes_of(self).agreed(0) }
 
 test "only what everyone marked alike is agreed at the start" {
   expect opened().agreed() == [span(9, 10)]

@@ -1,5 +1,6 @@
 import ./example
 import ./fixtures { saved_meeting, saved_turns }
+import ./helpers { minutes_of }
 import ./round { Plan }
 import ./spans { Span }
 
@@ -103,7 +104,7 @@ expect opened(saved_turns).minutes is none
 test "a meeting saved in January 2027 opens with each ruling and note on its own dispute" {
   found = opened(saved_meeting)
   plan = found.round.plan
-  minutes = found.minutes else panic("the meeting is open")
+  minutes = minutes_of(found)
   lines = found.round.items().map(item => {
     ruling = match minutes.rulings.get(item.id) {
       some(:keep(span)) => spans_text(plan, item.id.passage, [span])

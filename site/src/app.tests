@@ -1,9 +1,8 @@
 import test_tabs { css, open_tab }
-import ./rules/round { Label, Plan, Sheet }
-import ./rules/spans { Marks, Span }
+import ./rules/helpers { finished, numbered_people, plan_for, span, study_of }
+import ./rules/round { Plan }
 import ./rules/study { Study }
-import ./rules/study_file
-import ./views/steps
+import ./views/steps { start_meeting, tab_with }
 
 with test_tabs
 
@@ -94,34 +93,22 @@ test "a double click that removes, finishes or settles something does just what 
 // Five people mark ten spans in each of fifty passages, and the last one has every other label
 // wrong.
 fn large_study() -> Study {
-  var large = Study(Plan {
-    title: "Large",
-    labels: List.filled_by(6, at => Label { name: "Label {at}" }),
-    people: List.filled_by(5, at => "Person {at}"),
-    passages: List.filled(50, "The quick brown fox jumps over the lazy old dog. ".repeat(10)),
-  })
-
-  for person in 0..5 {
-    marks = Marks.of(List.filled_by(10, at => Span {
-      from: at * 10,
-      to: at * 10 + 3,
-      label: if person == 4 { at % 2 } else { 0 },
-    }))
-
-    for passage in 0..50 {
-      large.set_sheet(person, passage, Sheet { marks, is_finished: true })
-    }
-  }
-
-  large
+  plan = plan_for(
+    List.filled(50, "The quick brown fox jumps over the lazy old dog. ".repeat(10)),
+    people: numbered_people(5),
+    labels: List.filled_by(6, at => "Label {at}"),
+  )
+  study_of(Plan { ..plan, title: "Large" }, List.filled_by(5, person => {
+    marked =
+      List.filled_by(10, at => span(at * 10, at * 10 + 3, if person == 4 { at % 2 } else { 0 }))
+    List.filled(50, finished(marked))
+  }))
 }
 
 test "a meeting works with 2,500 marks" {
   set_time_limit(120s)
-  tab = open_tab("/")
-  tab.add_file("large.json", "application/json", study_file.write(large_study()).bytes)
-  tab.drop_files(css(".drop-zone"), ["large.json"])
-  for target in ["Open the meeting", "Show the marks"] { tab.click(target) }
+  tab = tab_with(large_study())
+  start_meeting(tab)
   expect tab.texts(css(".figure"))[1..] == ["0", "250", "0"]
   tab.click("Disputes")
   expect tab.is_visible("Label clash in passage 1")

@@ -1,10 +1,11 @@
 import test_tabs { BrowserTab, css, open_tab, wait }
 import ./rules/fixtures { saved_apostrophes, saved_meeting, saved_turns }
-import ./rules/helpers { finished, small_plan, span }
+import ./rules/helpers { marked_by, plan_for, span }
 import ./rules/round { Plan }
-import ./rules/study { Study }
 import ./rules/study_file { Damage }
-import ./views/steps { example_lobby, guests_turn, marked_as, open_file, settle_as, word }
+import ./views/steps {
+  drop_on, example_lobby, guests_turn, marked_as, settle_as, start_meeting, text_file, word,
+}
 
 with test_tabs
 
@@ -58,7 +59,7 @@ test "a study that was saved with l'Italie as one word keeps it, however it's ch
   other = open_tab("/", browser: "laptop")
   for file in [Text(saved_apostrophes), tab.downloads()[2].text()] {
     other.visit("/")
-    open_file(other, file)
+    drop_on(other, [text_file("study.json", file)])
     expect_whole_apostrophes(other)
   }
 
@@ -68,12 +69,9 @@ test "a study that was saved with l'Italie as one word keeps it, however it's ch
 test "changing or deleting one study leaves the others alone" {
   tab = example_lobby()
   tab.click("Coding Agreement Meeting")
-  tab.add_file("turns.json", "application/json", saved_turns.bytes)
-  tab.drop_files(css(".drop-zone"), ["turns.json"])
-  for target in ["Open the meeting", "Show the marks", "Coding Agreement Meeting"] {
-    tab.click(target)
-  }
-
+  drop_on(tab, [text_file("turns.json", saved_turns)])
+  start_meeting(tab)
+  tab.click("Coding Agreement Meeting")
   expect tab.texts(css(".list small"))
     == ["Meeting opened · Ana, Ben, Cy, Dee, Eli", "Taking turns · Amara, Ben, Chloé, Guest"]
   for target in ["Delete Saved in January", "Delete"] { tab.click(target) }
@@ -184,11 +182,8 @@ test "adding a study to storage that can't be told apart sets the old text aside
 
 // Ana and Ben have each marked one of its four words.
 fn study_called(title: Str) -> Text {
-  plan = small_plan()
-  var small = Study(Plan { ..plan, title, labels: plan.labels[..2], passages: ["a b c d"] })
-  small.set_sheet(0, 0, finished([span(2, 3, 1)]))
-  small.set_sheet(1, 0, finished([span(0, 1)]))
-  study_file.write(small)
+  plan = Plan { ..plan_for(["a b c d"], labels: ["Red", "Green"]), title }
+  study_file.write(marked_by(plan, [[span(2, 3, 1)], [span(0, 1)]]))
 }
 
 const anas_mark = `"from":2,"to":3,"label":1`
@@ -231,7 +226,7 @@ test "a damaged study outlasts work on the others, and can be mended as a file" 
   for target in ["Coding Agreement Meeting", "Save Bad as a file"] { tab.click(target) }
   file = tab.downloads()[0]
   expect file.name == "Bad.json" and file.text() == bad
-  open_file(tab, file.text().replace(empty_mark, anas_mark))
+  drop_on(tab, [text_file("mended.json", file.text().replace(empty_mark, anas_mark))])
   for target in ["Take Ben’s turn", "I'm Ben"] { tab.click(target) }
   expect marked_as(tab, "Red") == ["a"]
 }

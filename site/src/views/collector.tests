@@ -1,33 +1,27 @@
 import test_tabs { BrowserTab, TestFile, css, open_tab }
 import ../rules/fixtures { saved_apostrophes, saved_turns }
-import ../rules/helpers { anns_work, bos_work, finished, span, study_of, trips_plan }
+import ../rules/helpers { anns_work, bos_work, in_meeting, marked_by, span, study_of, trips_plan }
 import ../rules/round { Label, Plan, Sheet }
-import ./steps { mark_words, opened_file, opened_in, progress, save_by, take_turn }
+import ./steps {
+  drop_on, file_of, mark_words, progress, save_by, start_meeting, tab_with, tab_with_file,
+  take_turn, text_file,
+}
 import ../rules/study { Study }
 
 with test_tabs
 
-fn file_of(name: Str, plan: Plan, work: [List<Sheet>]) -> TestFile {
-  TestFile { name, body: study_file.write(study_of(plan, work)).into_bytes() }
-}
-
 // The first browser, where Ann has finished and Bo has this work.
 fn trips(bos: List<Sheet> = []) -> BrowserTab {
-  opened_file(study_file.write(study_of(trips_plan(), [anns_work(), bos])))
+  tab_with(study_of(trips_plan(), [anns_work(), bos]))
 }
 
-fn bos_file() -> TestFile { file_of("bo.json", trips_plan(), [[], bos_work()]) }
-
-fn drop_on(tab: BrowserTab, files: [TestFile]) {
-  for file in files { tab.add_file(file.name, "application/json", file.body) }
-  tab.drop_files(css(".drop-zone"), files.map(file => file.name[..]))
-}
+fn bos_file() -> TestFile { file_of("bo.json", study_of(trips_plan(), [[], bos_work()])) }
 
 fn reported(tab: BrowserTab) -> List<Text> { tab.texts(css("#collected li")) }
 
 // Opens the meeting.
 fn agreement(tab: BrowserTab) -> Text {
-  for target in ["Open the meeting", "Show the marks"] { tab.click(target) }
+  start_meeting(tab)
   tab.texts(css(".figure"))[0]
 }
 
@@ -39,7 +33,7 @@ fn queued(tab: BrowserTab) -> List<Text> {
 test "Bo marks a blank copy in another browser, and his marks are collected once" {
   set_time_limit(120s)
   tab = trips()
-  second = opened_in("second", save_by(tab, "Save a blank copy").text())
+  second = tab_with_file(save_by(tab, "Save a blank copy").text(), browser: "second")
   second.click("Take Bo’s turn")
   mark_words(second, "Kim", "Kim", "Person")
   mark_words(second, "Paris", "Paris", "Place")
@@ -74,17 +68,17 @@ fn join(tab: BrowserTab, name: Str) {
 
 test "newcomers join in the order of their files, if they have work" {
   set_time_limit(120s)
-  second = opened_in("second", bos_file().text())
+  second = tab_with_file(bos_file().text(), browser: "second")
   join(second, "Cy")
   second.click("Take Cy’s turn")
   mark_words(second, "Paris", "Paris", "Place")
   second.click("Finish passage")
   cys = save_by(second, "Save my marks")
-  expect progress(opened_in("alone", cys.text()))
+  expect progress(tab_with_file(cys.text(), browser: "alone"))
     == ["Ann 0 of 3 finished", "Bo 0 of 3 finished", "Cy 1 of 3 finished"]
 
   tab = trips(bos: bos_work())
-  third = opened_in("third", save_by(tab, "Save a blank copy").text())
+  third = tab_with_file(save_by(tab, "Save a blank copy").text(), browser: "third")
   for name in ["Dee", "Eli"] { join(third, name) }
   third.click("Take Dee’s turn")
   mark_words(third, "Kim", "Lee", "Person")
@@ -111,7 +105,7 @@ test "newcomers join in the order of their files, if they have work" {
 
 // Bo has since marked "Kim Lee" in place of "Kim", and finished the third passage.
 fn newer_file() -> TestFile {
-  file_of("newer.json", trips_plan(), [[], [anns_work()[0]] + bos_work()[1..]])
+  file_of("newer.json", study_of(trips_plan(), [[], [anns_work()[0]] + bos_work()[1..]]))
 }
 
 fn at_bos_question() -> BrowserTab {
@@ -139,7 +133,7 @@ test "where Bo's work differs, the page asks without showing it, and does as it'
 test "people are matched by name, whatever the file's title, order and capitals" {
   tab = trips()
   plan = Plan { ..trips_plan(), title: "Trips (copy)", people: ["BO", "Ann"] }
-  drop_on(tab, [file_of("copy.json", plan, [bos_work()])])
+  drop_on(tab, [file_of("copy.json", study_of(plan, [bos_work()]))])
   expect reported(tab) == ["copy.json: Took Bo’s work on 3 passages."]
   expect progress(tab) == ["Ann 3 of 3 finished", "Bo 3 of 3 finished"]
   expect tab.texts(css("h1")) == ["Trips"] and agreement(tab) == "0.52"
@@ -150,16 +144,14 @@ test "each refused file is named with its reason, adds nobody, and doesn't stop 
   work = [anns_work()]
   passages = plan.passages.map(passage => passage.replace("Rome", "Roma"))
   labels: List<Label> = [plan.labels[0], Label { name: "Place", guideline: "Towns only." }]
-  var meeting = study_of(plan, work)
-  meeting.open_meeting()
   tab = trips()
   drop_on(tab, [
-    TestFile { name: "notes.txt", body: "Not JSON".bytes },
-    file_of("roma.json", Plan { ..plan, passages }, work),
-    file_of("order.json", Plan { ..plan, labels: plan.labels.reversed() }, work),
-    file_of("towns.json", Plan { ..plan, labels }, work),
-    TestFile { name: "open.json", body: study_file.write(meeting).into_bytes() },
-    file_of("long.json", plan, [[finished([span(0, 9)])]]),
+    text_file("notes.txt", "Not JSON"),
+    file_of("roma.json", study_of(Plan { ..plan, passages }, work)),
+    file_of("order.json", study_of(Plan { ..plan, labels: plan.labels.reversed() }, work)),
+    file_of("towns.json", study_of(Plan { ..plan, labels }, work)),
+    file_of("open.json", in_meeting(study_of(plan, work))),
+    file_of("long.json", marked_by(plan, [[span(0, 9)]])),
     TestFile { name: "photo.png", body: [0x89, 0xff] },
     bos_file(),
   ])
@@ -181,8 +173,8 @@ test "an old study's blank copy keeps l'Italie whole, and a copy of its setup is
   set_time_limit(120s)
 
   // This is the study that the old page saved, without Bo's work or the meeting.
-  tab = opened_file(saved_apostrophes.cut_text(",[[1,0]").0 + `]},"minutes":null}`)
-  second = opened_in("second", save_by(tab, "Save a blank copy").text())
+  tab = tab_with_file(saved_apostrophes.cut_text(",[[1,0]").0 + `]},"minutes":null}`)
+  second = tab_with_file(save_by(tab, "Save a blank copy").text(), browser: "second")
   take_turn(second, "Bo", "Place", [("l'Italie", "l'Italie")])
   for target in ["Take Bo’s turn", "I'm Bo"] { second.click(target) }
   bos = save_by(second, "Save my marks")
@@ -198,10 +190,10 @@ test "an old study's blank copy keeps l'Italie whole, and a copy of its setup is
   expect agreement(tab) == "0.57"
 }
 
-test "a whole study that was saved before this change can be collected" {
+test "a whole study that was saved in January 2027 can be collected" {
   saved = study_file.read(saved_turns) else panic("it's sound")
-  tab = opened_file(study_file.write(saved.blank_copy()))
-  drop_on(tab, [TestFile { name: "old.json", body: saved_turns.bytes }])
+  tab = tab_with(saved.blank_copy())
+  drop_on(tab, [text_file("old.json", saved_turns)])
   counts = [("Ana", 4), ("Ben", 4), ("Cy", 3), ("Dee", 3), ("Eli", 3)]
   expect reported(tab) == [
     "old.json: "
@@ -218,8 +210,7 @@ test "if another tab opens the meeting during a question, nothing is taken and t
 }
 
 test "an answer goes by the newest saved study, even in a tab that hasn't heard of the change" {
-  var meeting = study_of(trips_plan(), [anns_work(), bos_work()[..2]])
-  meeting.open_meeting()
+  meeting = in_meeting(study_of(trips_plan(), [anns_work(), bos_work()[..2]]))
   (entries, reason) = each(
     (
       "\{\"id\":1,\"study\":{study_file.write(meeting)}\}",
@@ -253,7 +244,7 @@ test "work that's done in another tab during a question isn't replaced without a
 test "each person has one question, and cancelling the last takes nothing from that file alone" {
   tab = trips(bos: bos_work()[..1])
   plan = Plan { ..trips_plan(), people: ["Cy", "Ann", "Bo"] }
-  swapped = file_of("swapped.json", plan, [bos_work(), bos_work(), anns_work()])
+  swapped = file_of("swapped.json", study_of(plan, [bos_work(), bos_work(), anns_work()]))
   drop_on(tab, [swapped, bos_file()])
   expect tab.is_visible("Which version of Ann’s work?") and tab.count(css("dialog li")) == 2
   tab.click("Use the file's")
@@ -266,15 +257,15 @@ test "each person has one question, and cancelling the last takes nothing from t
 
 test "a double click answers just one person's question" {
   tab = trips(bos: bos_work()[..1])
-  drop_on(tab, [file_of("swapped.json", trips_plan(), [bos_work()[..1], anns_work()])])
+  drop_on(tab, [file_of("swapped.json", study_of(trips_plan(), [bos_work()[..1], anns_work()]))])
   tab.double_click("Use the file's")
   expect tab.is_visible("Which version of Bo’s work?")
 }
 
 test "leaving a study during a question collects nothing, there or in the next study" {
-  tab = opened_file(study_file.write(Study(trips_plan())))
+  tab = tab_with(Study(trips_plan()))
   tab.click("Coding Agreement Meeting")
-  steps.open_file(tab, study_file.write(study_of(trips_plan(), [anns_work(), bos_work()[..2]])))
+  drop_on(tab, [file_of("trips.json", study_of(trips_plan(), [anns_work(), bos_work()[..2]]))])
   before = tab.stored(:unsent, "studies")
   drop_on(tab, [newer_file(), bos_file()])
   for _ in 0..2 { tab.back() }

@@ -1,9 +1,6 @@
 import test_tabs { BrowserTab, css, open_tab }
-import ../rules/helpers { finished, small_plan, span }
-import ../rules/round
-import ../rules/study { Study }
-import ../rules/study_file
-import ./steps { example_disputes, example_meeting, mark_words, marked_as, opened_file, settle_as }
+import ../rules/helpers { meeting_of, plan_for, span }
+import ./steps { example_disputes, example_meeting, mark_words, marked_as, settle_as, tab_with }
 
 with test_tabs
 
@@ -116,13 +113,8 @@ test "Escape first lets go of the words, and then leaves the dispute unsettled" 
 }
 
 test "someone who marked part of a disputed name isn't said to have left it unmarked" {
-  var bank = Study(Plan { ..small_plan(), passages: ["Bank of New York Mellon"] })
-  for person, marked in [span(0, 5), span(0, 4), span(4, 5)] {
-    bank.set_sheet(person, 0, finished([marked]))
-  }
-
-  bank.open_meeting()
-  tab = opened_file(study_file.write(bank))
+  plan = plan_for(["Bank of New York Mellon"])
+  tab = tab_with(meeting_of(plan, [[span(0, 5)], [span(0, 4)], [span(4, 5)]]))
   for target in ["Disputes", css(".entry", showing: "Bank")] { tab.click(target) }
   expect tab.texts(css(".choice:last-child > *")) == ["No span of its own", "Cy"]
   expect tab.is_visible("Boundary quibble in passage 1")
@@ -148,7 +140,9 @@ fn long_meeting(sentence: Str, people: Size, from: Size) -> BrowserTab {
   })
 
   names = steps.staff + ["Tom", "Una", "Vic"]
-  tab = steps.meeting_of(names[..people], steps.themes, passage, marked)
+  tab = tab_with(
+    meeting_of(plan_for([passage], people: names[..people], labels: steps.themes), marked)
+  )
   tab.resize(1280, 800)
   tab
 }

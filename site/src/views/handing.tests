@@ -2,36 +2,36 @@ import test_tabs { css }
 import ../rules/fixtures { saved_turns }
 import ../rules/helpers { anns_work, bos_work, study_of, trips_plan }
 import ../rules/round { Sheet }
-import ./steps { example_meeting, opened_file, opened_in, progress, save_by }
+import ./steps { example_meeting, progress, save_by, tab_with, tab_with_file }
 
 with test_tabs
 
 test "a blank copy opens in another browser with the whole setup, and nobody's work" {
-  tab = opened_file(study_file.write(study_of(trips_plan(), [anns_work(), bos_work()])))
+  tab = tab_with(study_of(trips_plan(), [anns_work(), bos_work()]))
   blank = save_by(tab, "Save a blank copy")
   expect blank.name == "Trips - blank copy.json"
   expect blank.text() == study_file.write(Study(trips_plan()))
-  expect progress(opened_in("second", blank.text()))
+  expect progress(tab_with_file(blank.text(), browser: "second"))
     == ["Ann 0 of 3 finished", "Bo 0 of 3 finished"]
   expect progress(tab) == ["Ann 3 of 3 finished", "Bo 3 of 3 finished"]
 }
 
 test "a person's file has their work, finished or not, and nobody else's" {
   work: List<Sheet> = [bos_work()[0], Sheet { ..bos_work()[1], is_finished: false }, Sheet {}]
-  tab = opened_file(study_file.write(study_of(trips_plan(), [anns_work(), work])))
+  tab = tab_with(study_of(trips_plan(), [anns_work(), work]))
   for target in ["Take Bo’s turn", "I'm Bo"] { tab.click(target) }
   own = save_by(tab, "Save my marks")
   expect own.name == "Trips - Bo.json"
   expect own.text() == study_file.write(study_of(trips_plan(), [[], work]))
 
-  other = opened_in("second", own.text())
+  other = tab_with_file(own.text(), browser: "second")
   expect progress(other) == ["Ann 0 of 3 finished", "Bo 1 of 3 finished"]
   for target in ["Take Bo’s turn", "I'm Bo"] { other.click(target) }
   expect other.texts(css("mark")) == ["Rome"]
 }
 
 test "both files keep an old study's way of splitting words" {
-  tab = opened_file(saved_turns)
+  tab = tab_with_file(saved_turns)
   blank = save_by(tab, "Save a blank copy")
   for target in ["Take Eli’s turn", "I'm Eli"] { tab.click(target) }
   for file in [blank, save_by(tab, "Save my marks")] {

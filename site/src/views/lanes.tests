@@ -1,8 +1,8 @@
 import test_tabs { BoundingBox, BrowserTab, css }
-import ../rules/helpers { finished, small_plan, span }
+import ../rules/helpers { marked_by, meeting_of, plan_for, span, whole_span }
 import ../rules/study { Study }
-import ../rules/study_file
-import ./steps { example_disputes, meeting_of, opened_file, staff_meeting }
+import ../rules/words
+import ./steps { example_disputes, staff_meeting, start_meeting, tab_with }
 
 with test_tabs
 
@@ -27,16 +27,15 @@ test "a dispute's bars are in their readers' lanes and their labels' colours" {
 }
 
 // Ana has marked the whole passage as one span, and Ben has marked nothing.
-fn lobby_for(passage: Str) -> BrowserTab {
-  var marked = Study(Plan { ..small_plan(), passages: [passage] })
-  marked.set_sheet(0, 0, finished([span(0, marked.round.plan.words_in(0).size)]))
-  marked.set_sheet(1, 0, finished([]))
-  opened_file(study_file.write(marked))
+fn all_marked(passage: Str) -> Study {
+  plan = plan_for([passage])
+  marked_by(plan, [[whole_span(plan)], []])
 }
 
 test "an English name in a Hebrew passage is read from left to right" {
-  tab = lobby_for("זה היה New York Times של אתמול")
-  for target in ["Open the meeting", "Show the marks", "Disputes"] { tab.click(target) }
+  tab = tab_with(all_marked("זה היה New York Times של אתמול"))
+  start_meeting(tab)
+  tab.click("Disputes")
   lefts = ["New", "York", "Times"].map(word => tab.bounding_box(css(".piece", text: word)).x)
   expect lefts[0] < lefts[1] < lefts[2]
 }
@@ -51,10 +50,12 @@ test "in any mix of scripts, the lanes have the words where a turn has them, eac
     "זה בשנים 1990-1995 של Stoke-on-Trent",
   )
   texts = words.split(passage, words.for_new_studies).map(word => word.text)
-  tab = lobby_for(passage)
+  tab = tab_with(all_marked(passage))
   tab.click("Take Cy’s turn")
   in_turn = tab.bounding_boxes(css(".word"))
-  for target in ["End my turn", "Open the meeting", "Show the marks", "Marks"] { tab.click(target) }
+  tab.click("End my turn")
+  start_meeting(tab)
+  tab.click("Marks")
   pieces = texts.map(text => css(".piece", showing: text))
 
   // A short word is widened to fit its tags, which moves those to its right by as much.
@@ -120,11 +121,12 @@ test "whatever the names and the words, each marked word has a whole tag that th
   )
 
   // Two people give each word its own label. The third's one span wraps on the narrow screen.
-  tab = meeting_of(people.map(name => Text(name)), steps.themes, passage, [
+  plan = plan_for([passage], people: people.map(name => Text(name)), labels: steps.themes)
+  tab = tab_with(meeting_of(plan, [
     List.filled_by(12, at => span(at, at + 1, at)),
     List.filled_by(12, at => span(at, at + 1, 11 - at)),
     [span(0, 12, 9)],
-  ])
+  ]))
   for (part, width) in [("Disputes", 1280), ("Marks", 280)] {
     tab.click(part)
     tab.resize(width, 800)
@@ -156,10 +158,8 @@ test "above five people's bars, punctuation touches its short word, whichever wa
     ("הוא שאל אותי it, ואז הלך משם", "it", ","),
     ("הוא שאל what I did. My ואז הלך", "did", "."),
   )
-  count = words.split(passage, words.for_new_studies).size
-  tab = meeting_of(steps.staff, steps.themes, passage, List.filled_by(5, at => [
-    span(0, count, 7 + at),
-  ]))
+  plan = plan_for([passage], people: steps.staff, labels: steps.themes)
+  tab = tab_with(meeting_of(plan, List.filled_by(5, at => [whole_span(plan, label: 7 + at)])))
   for target in ["Disputes", "Mark it another way"] { tab.click(target) }
   natural = tab.bounding_box(steps.word(short)).width
   tab.click("Cancel")
@@ -192,13 +192,14 @@ test "in a turn, a passage runs the way that most of its letters do" {
     ("שלום Dana", [2, 1]),
   ]
   (passage, order) = cases[each(0..3)]
-  tab = lobby_for(passage)
+  tab = tab_with(all_marked(passage))
   tab.click("Take Cy’s turn")
   expect from_the_right(tab.bounding_boxes(css(".word"))) == order
 }
 
 test "a Hebrew passage's words run from the right in a dispute's choice and in the queue" {
-  tab = meeting_of(["Ann", "Bo"], ["Deal"], bought, [[span(1, 5)]])
+  plan = plan_for([bought], people: ["Ann", "Bo"], labels: ["Deal"])
+  tab = tab_with(meeting_of(plan, [[span(1, 5)]]))
   tab.click("Disputes")
   expect tab.texts(css(".choice [dir=rtl], .entry [dir=rtl]"))
     == ["“קנתה את Waze בשנה”", "קנתה את Waze בשנה"]
@@ -206,7 +207,8 @@ test "a Hebrew passage's words run from the right in a dispute's choice and in t
 
 test "an excerpt of a Hebrew passage runs from the right, even if it begins with “Google”" {
   passage = "אתמול נפגשנו עם הצוות של Google כדי לדבר על התוכנית החדשה שלנו. אחרי הפגישה הלכנו לאכול ארוחת צהריים במסעדה קטנה ליד המשרד, ושם סיפרה לנו המנהלת כי החברה של דנה מכרה את Waze לחברת Apple בשנה שעברה."
-  tab = meeting_of(["Ann", "Bo"], ["Deal"], passage, [[span(29, 30), span(30, 31)]])
+  plan = plan_for([passage], people: ["Ann", "Bo"], labels: ["Deal"])
+  tab = tab_with(meeting_of(plan, [[span(29, 30), span(30, 31)]]))
   for (step, opening) in [("Disputes", "… של Google"), ("Next dispute", "… Google")] {
     tab.click(step)
     expect tab.texts(css(".lanes"))[0].starts_with(opening)

@@ -1,8 +1,7 @@
 import test_tabs { BoundingBox, BrowserTab, css }
-import ../rules/helpers { finished, small_plan, study_of, span, trips_plan }
-import ../rules/round { Label, Plan }
-import ../rules/study_file
-import ./steps { mark_words, opened_file, word }
+import ../rules/helpers { marked_by, plan_for, span, trips_plan }
+import ../rules/study { Study }
+import ./steps { mark_words, tab_with, word }
 
 with test_tabs
 
@@ -11,12 +10,6 @@ const names: List<Text> = [
   "Physical environment",
   "Feeling that the work is never done, and that nobody would notice if it were",
 ]
-
-// Ana and Ben have finished the passage with the same marks, and Cy hasn't begun.
-fn lobby_for(passage: Str, marked: [Span]) -> BrowserTab {
-  plan = Plan { ..small_plan(), labels: names.map(name => Label { name }), passages: [passage] }
-  opened_file(study_file.write(study_of(plan, [[finished(marked)], [finished(marked)]])))
-}
 
 // Every name is whole, inside the passage, and clear of all else. Each highlight is one word.
 fn expect_clear_names(tab: BrowserTab, count: Int) {
@@ -38,7 +31,9 @@ fn expect_clear_names(tab: BrowserTab, count: Int) {
   }
 }
 
-fn expect_clear_everywhere(tab: BrowserTab, count: Int) {
+// Ana and Ben both have these marks, so they're drawn in a turn and in the outcome.
+fn expect_clear_everywhere(passage: Str, marked: [Span]) {
+  tab = tab_with(marked_by(plan_for([passage], labels: names), [marked, marked]))
   routes: List<List<Text>> = [
     ["Take Ana’s turn", "I'm Ana"],
     ["End my turn", "Open the meeting", "Show the marks", "Outcome"],
@@ -47,14 +42,14 @@ fn expect_clear_everywhere(tab: BrowserTab, count: Int) {
     for target in route { tab.click(target) }
     for width in [390, 1280] {
       tab.resize(width, 800)
-      expect_clear_names(tab, count)
+      expect_clear_names(tab, marked.size)
     }
   }
 }
 
 test "the names on the neighbouring words “I” and “am” are whole and apart" {
   set_time_limit(120s)
-  expect_clear_everywhere(lobby_for("Most days I am tired", [span(2, 3), span(3, 4, 1)]), 2)
+  expect_clear_everywhere("Most days I am tired", [span(2, 3), span(3, 4, 1)])
 }
 
 test "names are whole on every word, even at a line's end, or if they're longer than a line" {
@@ -65,11 +60,11 @@ test "names are whole on every word, even at a line's end, or if they're longer 
     "Stoke-on-Trent (in “Staffs”) 在北京住了很久 ",
   )
   marked = List.filled_by(30, at => span(at, at + 1, if at == 14 { 2 } else { at % 2 }))
-  expect_clear_everywhere(lobby_for(sentence.repeat(3), marked), 30)
+  expect_clear_everywhere(sentence.repeat(3), marked)
 }
 
 test "marking moves no word along its line, and names make room as they come and go" {
-  tab = lobby_for("Most days I am tired", [])
+  tab = tab_with(marked_by(plan_for(["Most days I am tired"], labels: names), [[], []]))
   tab.click("Take Cy’s turn")
   before = tab.bounding_boxes(css(".word"))
   mark_words(tab, "I", "I", names[0])
@@ -96,7 +91,7 @@ test "in the example's Outcome, “Time” is above “next spring”, which beg
 
 test "on a phone, “Manchester” has only its own name, and “Kim Lee” has the other" {
   passage = "Two days after we all arrived in Manchester, Kim Lee called us."
-  tab = opened_file(study_file.write(study_of(Plan { ..trips_plan(), passages: [passage] }, [])))
+  tab = tab_with(Study(trips_plan(passages: [passage])))
   tab.resize(390, 664)
   tab.click("Take Ann’s turn")
   mark_words(tab, "Manchester", "Manchester", "Place")

@@ -1,9 +1,10 @@
 import test_tabs { BrowserTab, css, open_blank_tab }
-import ../rules/helpers { finished, small_plan, span, study_of }
-import ../rules/round { Label, Plan }
+import ../rules/helpers { finished, plan_for, span, study_of }
+import ../rules/round { Plan }
 import ../rules/study { Study }
-import ../rules/study_file
-import ./steps { guests_turn, mark_words, marked_as, open_file, opened_file, word }
+import ./steps {
+  drop_on, file_of, guests_turn, mark_words, marked_as, start_meeting, tab_with, word,
+}
 
 with test_tabs
 
@@ -45,13 +46,16 @@ test "a finger taps the first word and the last" {
   expect marked_as(tab, "Time") == ["1998", "this week"]
 }
 
-// Two passages of several screens each, in which only Ben marked this word, and Ana hasn't begun.
-fn long_lobby(disputed: Size = 0) -> BrowserTab {
-  passage = List.filled_by(80, at => "Paragraph{at}").join(" ")
-  var long = Study(Plan { ..small_plan(), passages: [passage, passage] })
-  long.set_sheet(1, 0, finished([span(disputed, disputed + 1)]))
-  long.set_sheet(2, 0, finished([]))
-  tab = opened_file(study_file.write(long))
+fn paragraphs(count: Size) -> Text { List.filled_by(count, at => "Paragraph{at}").join(" ") }
+
+// Ana hasn't begun. Ben and Cy have finished the first passage, where only Ben marked this word.
+fn disputed_at(plan: Plan, disputed: Size) -> Study {
+  study_of(plan, [[], [finished([span(disputed, disputed + 1)])], [finished([])]])
+}
+
+// Two passages of several screens each.
+fn small_window(disputed: Size = 0) -> BrowserTab {
+  tab = tab_with(disputed_at(plan_for(List.filled(2, paragraphs(80))), disputed))
   tab.resize(360, 600)
   tab
 }
@@ -63,7 +67,7 @@ fn is_in_sight(tab: BrowserTab, at: Int) -> Bool {
 }
 
 test "after a long passage is finished, the next is shown from its start" {
-  tab = long_lobby()
+  tab = small_window()
   for target in ["Take Ana’s turn", "Finish passage"] { tab.click(target) }
   expect tab.is_visible("Passage 2 of 2") and is_in_sight(tab, 0)
 }
@@ -71,7 +75,7 @@ test "after a long passage is finished, the next is shown from its start" {
 test "whichever key moves the selection, the word that it reaches is in sight" {
   set_time_limit(120s)
   (key, step) = each(("right", 1), ("left", -1), ("shift+right", 1), ("shift+left", -1))
-  tab = long_lobby()
+  tab = small_window()
   for target in ["Take Ana’s turn", word("Paragraph40")] { tab.click(target) }
   for presses in 1..=20 {
     tab.press(key)
@@ -82,11 +86,9 @@ test "whichever key moves the selection, the word that it reaches is in sight" {
 test "wherever a dispute is in its passage, it's in sight when it's marked another way" {
   set_time_limit(120s)
   disputed = each(0, 40, 79)
-  tab = long_lobby(disputed)
-  for target in ["Open the meeting", "Show the marks", "Disputes", "Mark it another way"] {
-    tab.click(target)
-  }
-
+  tab = small_window(disputed)
+  start_meeting(tab)
+  for target in ["Disputes", "Mark it another way"] { tab.click(target) }
   expect is_in_sight(tab, disputed)
 }
 
@@ -94,24 +96,15 @@ fn long_labels(count: Size) -> List<Text> {
   List.filled_by(count, at => "Management need {at + 1}")
 }
 
-// Ana hasn't begun this passage of 300 words, and only Ben marked the one in its middle.
-fn phone_lobby(labels: [Text], has_touch: Bool) -> BrowserTab {
-  passage = List.filled_by(300, at => "Paragraph{at}").join(" ")
-  plan = Plan { ..small_plan(), labels: labels.map(name => Label { name }), passages: [passage] }
+// Ana's turn on a passage of 300 words.
+fn phone_turn(labels: [Text], has_touch: Bool = true) -> BrowserTab {
   tab = open_blank_tab()
   if has_touch { tab.add_touch_screen() }
   tab.visit("/")
   tab.resize(390, 664)
-  open_file(tab, study_file.write(study_of(plan, [
-    [],
-    [finished([span(150, 151)])],
-    [finished([])],
-  ])))
-  tab
-}
-
-fn phone_turn(labels: [Text], has_touch: Bool = true) -> BrowserTab {
-  tab = phone_lobby(labels, has_touch)
+  drop_on(tab, [
+    file_of("long.json", disputed_at(plan_for([paragraphs(300)], labels: labels), 150)),
+  ])
   tab.click("Take Ana’s turn")
   tab
 }
@@ -183,15 +176,8 @@ test "twenty labels don't hide a word that a key reaches, or one that's to be ma
     expect is_in_sight(tab, 150 + presses)
   }
 
-  for target in [
-    "End my turn",
-    "Open the meeting",
-    "Show the marks",
-    "Disputes",
-    "Mark it another way",
-  ] {
-    tab.click(target)
-  }
-
+  tab.click("End my turn")
+  start_meeting(tab)
+  for target in ["Disputes", "Mark it another way"] { tab.click(target) }
   expect is_in_sight(tab, 150)
 }

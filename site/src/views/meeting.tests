@@ -1,9 +1,10 @@
 import test_tabs { css, open_tab }
 import ../rules/fixtures { saved_meeting }
-import ../rules/helpers { finished, small_plan, span }
-import ../rules/study { Study }
-import ../rules/study_file
-import ./steps { guests_turn, mark_words, new_study, opened_file, take_turn }
+import ../rules/helpers { finished, small_plan, span, study_of }
+import ../rules/round { Sheet }
+import ./steps {
+  guests_turn, mark_words, new_study, start_meeting, tab_with, tab_with_file, take_turn,
+}
 
 with test_tabs
 
@@ -11,7 +12,7 @@ test "opening the meeting ends a turn in another tab, and leaves its unfinished 
   guest = guests_turn()
   mark_words(guest, "Dr", "1998", "Time")
   chair = open_tab("/?study=1")
-  for target in ["Open the meeting", "Show the marks"] { chair.click(target) }
+  start_meeting(chair)
   expect guest.texts(css(".figure")) == ["0.80", "5", "4", "3"]
   expect guest.texts(css("#by-pair tbody tr"))[2] == "Amara and Guest 0 n/a n/a n/a n/a n/a"
   guest.click("Marks")
@@ -21,7 +22,7 @@ test "opening the meeting ends a turn in another tab, and leaves its unfinished 
 }
 
 test "each of five people has their finished marks drawn, and no others" {
-  tab = opened_file(saved_meeting)
+  tab = tab_with_file(saved_meeting)
   bars = ["Ana", "Ben", "Cy", "Dee", "Eli"].map(name => css(".bar[data-name={name}]"))
   tab.click("Marks")
   expect bars.map(bar => tab.count(bar)) == [9, 11, 10, 8, 5]
@@ -33,12 +34,10 @@ test "each of five people has their finished marks drawn, and no others" {
 }
 
 test "a passage is compared whichever two people finished it" {
-  var late = Study(small_plan())
-  for person in 1..3 { late.set_sheet(person, 1, finished([span(0, 2)])) }
-  late.set_sheet(0, 0, finished([span(0, 2)]))
-  tab = opened_file(study_file.write(late))
+  marked = finished([span(0, 2)])
+  tab = tab_with(study_of(small_plan(), [[marked], [Sheet {}, marked], [Sheet {}, marked]]))
   expect tab.is_visible("1 of 2 passages can be compared.")
-  for target in ["Open the meeting", "Show the marks"] { tab.click(target) }
+  start_meeting(tab)
   expect tab.texts(css(".figure")) == ["1.00", "0", "0", "0"]
   tab.click("Outcome")
   expect tab.texts(css("mark")) == ["k l"] and tab.count(css("article"), showing: "Left out") == 1
@@ -49,7 +48,7 @@ test "in a new study, a name after an apostrophe is marked, scored and agreed al
   tab = new_study("Il quitte l'Italie pour l’Élysée", "Place")
   take_turn(tab, "Ann", "Place", [("Italie", "Italie"), ("Élysée", "Élysée")])
   take_turn(tab, "Bo", "Place", [("Italie", "Italie")])
-  for target in ["Open the meeting", "Show the marks"] { tab.click(target) }
+  start_meeting(tab)
   tab.reload()
   expect tab.texts(css(".figure")) == ["0.61", "0", "0", "1"]
   tab.click("Disputes")

@@ -1,6 +1,6 @@
 import test_tabs { BrowserTab, css }
-import ../rules/helpers { span }
-import ./steps { example_disputes, marked_as, meeting_of, save_by, settle_as }
+import ../rules/helpers { meeting_of, span, trips_plan }
+import ./steps { example_disputes, marked_as, save_by, settle_as, tab_with }
 
 with test_tabs
 
@@ -45,7 +45,7 @@ test "the next round has the notes in its guidelines, and replaces a draft only 
 
 // Only Ann marked "Jordan", as a Person. The meeting has made it a Place, and noted why.
 fn jordan() -> BrowserTab {
-  tab = meeting_of(["Ann", "Bo"], ["Person", "Place"], "We saw Jordan", [[span(2, 3)]])
+  tab = tab_with(meeting_of(trips_plan(passages: ["We saw Jordan"]), [[span(2, 3)]]))
   for target in ["Disputes", "Mark it another way", "Label as Place"] { tab.click(target) }
   tab.type("What should they add?", "Countries count")
   tab

@@ -1,8 +1,9 @@
 import test_tabs { BrowserTab, css, open_tab }
-import ../rules/helpers { span, visits }
+import ../rules/helpers { meeting_of, plan_for, span, visits }
 import ../rules/spans { Span }
-import ../rules/study_file
-import ./steps { example_disputes, example_meeting, marked_as, meeting_of, opened_file, settle_as }
+import ./steps {
+  drop_on, example_disputes, example_meeting, file_of, marked_as, settle_as, tab_with,
+}
 
 with test_tabs
 
@@ -54,7 +55,7 @@ const by_majority = "Settle by majority"
 const none_to_settle = "A majority can settle none of the open disputes."
 
 fn visits_disputes() -> BrowserTab {
-  tab = opened_file(study_file.write(visits()))
+  tab = tab_with(visits())
   tab.click("Disputes")
   tab
 }
@@ -75,7 +76,7 @@ fn ask(tab: BrowserTab) -> Text {
 }
 
 test "the majority's four disputes are settled after a yes, and the fifth is shown" {
-  tab = opened_file(study_file.write(visits()))
+  tab = tab_with(visits())
   expect tab.texts(css(".figure")) == ["0.63", "2", "1", "2"]
   tab.click("Disputes")
   before = tab.stored(:unsent, "studies")
@@ -163,7 +164,7 @@ test "when two tabs ask at once, the second yes finds nothing left" {
 test "leaving a study during the question settles nothing, there or in the next study" {
   tab = example_meeting()
   tab.click("Coding Agreement Meeting")
-  steps.open_file(tab, study_file.write(visits()))
+  drop_on(tab, [file_of("visits.json", visits())])
   tab.click("Disputes")
   before = tab.stored(:unsent, "studies")
   expect ask(tab) == "Settle 4 disputes by majority?"
@@ -184,7 +185,8 @@ test "one long span against two short ones goes whichever way most people marked
     ),
     (long, "Settled 1 dispute by majority. 1 is still open.", "Jones", "Smith and Jones"),
   )
-  tab = meeting_of(["Ann", "Bo", "Cy"], ["Person"], "Smith and Jones met", [long, middle, apart])
+  plan = plan_for(["Smith and Jones met"], people: ["Ann", "Bo", "Cy"], labels: ["Person"])
+  tab = tab_with(meeting_of(plan, [long, middle, apart]))
   for target in ["Disputes", by_majority, "Settle"] { tab.click(target) }
   expect tab.is_visible(report) and shown(tab) == [current]
   expect tab.is_focused(css("#dispute-title"))
@@ -194,7 +196,8 @@ test "one long span against two short ones goes whichever way most people marked
 
 test "two against one, with two who marked nothing, is no majority" {
   (person, place) = (span(2, 3), span(2, 3, 1))
-  tab = meeting_of(steps.staff, ["Person", "Place"], "We saw Jordan", [[place], [place], [person]])
+  plan = plan_for(["We saw Jordan"], people: steps.staff, labels: ["Person", "Place"])
+  tab = tab_with(meeting_of(plan, [[place], [place], [person]]))
   for target in ["Disputes", by_majority] { tab.click(target) }
   expect tab.count(css("dialog")) == 0 and tab.is_visible(none_to_settle)
   expect tab.is_visible("0 of 1 dispute settled")

@@ -1,6 +1,9 @@
 import test_tabs { css }
 import ../rules/fixtures { saved_meeting }
-import ./steps { example_meeting, meeting_of, new_study, opened_file, staff_meeting, take_turn }
+import ../rules/helpers { meeting_of, plan_for }
+import ./steps {
+  example_meeting, new_study, staff_meeting, start_meeting, tab_with, tab_with_file, take_turn,
+}
 
 with test_tabs
 
@@ -24,7 +27,7 @@ test "the example's figures are right" {
 
 // So were these.
 test "each two of five people are compared on the passages that both finished" {
-  tab = opened_file(saved_meeting)
+  tab = tab_with_file(saved_meeting)
   expect tab.texts(css("#by-pair tbody tr")) == [
     "Ana and Ben 3 0.82 0.88 0.74 1.00",
     "Ana and Cy 3 0.75 0.78 0.57 1.00",
@@ -53,7 +56,7 @@ test "one span and two over the same words score alike and are queued, and the t
   tab = new_study("Kim Lee went home", "Person")
   take_turn(tab, "Ann", "Person", [("Kim", "Lee")])
   take_turn(tab, "Bo", "Person", [("Kim", "Kim"), ("Lee", "Lee")])
-  for target in ["Open the meeting", "Show the marks"] { tab.click(target) }
+  start_meeting(tab)
   expect tab.texts(css(".figure")) == ["1.00", "2", "0", "0"]
   expect tab.is_visible(
     "Scores go word by word, so one span and two spans over the same words score alike, and the difference is still queued as a dispute."
@@ -85,7 +88,7 @@ test "whatever the names, no cell of either table is cut off, and the scores sta
     "北京大学计算语言学教育部重点实验室",
   )
   names = List.filled_by(9, at => "{name}{at}")
-  tab = meeting_of(names, names[..2], "Nothing to mark", [])
+  tab = tab_with(meeting_of(plan_for(["Nothing to mark"], people: names, labels: names[..2]), []))
   for width in [1280, 700, 390] {
     tab.resize(width, 800)
     expect not tab.overflows_horizontally(css("html"))

@@ -1,5 +1,5 @@
-import test_tabs { css, open_tab }
-import ./steps { word }
+import test_tabs { TestFile, css, open_tab }
+import ./steps { drop_on, start_meeting, text_file, word }
 
 with test_tabs
 
@@ -19,9 +19,8 @@ test "an empty form says all that's missing, and a half-filled one is kept" {
 test "a file's lines are added to the passages, unless it isn't text" {
   tab = open_tab("/?new")
   tab.type("Passages", "One")
-  tab.add_file("more.txt", "text/plain", "Two\n\nThree\n".bytes)
-  tab.add_file("photo.jpg", "image/jpeg", [0xff, 0xd8, 0xff])
-  tab.drop_files(css(".drop-zone"), ["more.txt", "photo.jpg"])
+  photo = TestFile { name: "photo.jpg", body: [0xff, 0xd8, 0xff] }
+  drop_on(tab, [text_file("more.txt", "Two\n\nThree\n"), photo])
   expect tab.is_visible("3 passages, one to a line") and tab.is_visible("That isn't a text file.")
 }
 
@@ -44,7 +43,7 @@ test "two people who mark alike go from the form to a meeting with nothing to di
     }
   }
 
-  for target in ["Open the meeting", "Show the marks"] { tab.click(target) }
+  start_meeting(tab)
   expect tab.texts(css(".figure")) == ["1.00", "0", "0", "0"]
   for target in ["Disputes", "See the outcome"] { tab.click(target) }
   expect tab.is_visible("Everything is settled") and tab.texts(css("mark")) == ["cat"]
@@ -77,7 +76,6 @@ test "a double click removes one label, and leaves the next with its guideline" 
 
 test "a file whose lines end in a carriage return has a passage for each" {
   tab = open_tab("/?new")
-  tab.add_file("mac.txt", "text/plain", "One\rTwo\rThree".bytes)
-  tab.drop_files(css(".drop-zone"), ["mac.txt"])
+  drop_on(tab, [text_file("mac.txt", "One\rTwo\rThree")])
   expect tab.is_visible("3 passages, one to a line")
 }

@@ -1,8 +1,6 @@
 // Steps that several screens' tests take.
 import test_tabs { BrowserTab, TestFile, css, open_tab }
-import ../rules/helpers { finished, small_plan, span }
-import ../rules/round { Label, Plan }
-import ../rules/spans { Span }
+import ../rules/helpers { meeting_of, plan_for, span }
 import ../rules/study { Study }
 import ../rules/study_file
 
@@ -18,37 +16,38 @@ pub fn example_meeting() -> BrowserTab {
   tab
 }
 
-pub fn open_file(tab: BrowserTab, text: Str) {
-  tab.add_file("study.json", "application/json", text.bytes)
-  tab.drop_files(css(".drop-zone"), ["study.json"])
+pub fn file_of(name: Str, held: Study) -> TestFile {
+  TestFile { name, body: study_file.write(held).into_bytes() }
 }
 
-pub fn opened_file(text: Str) -> BrowserTab {
-  tab = open_tab("/")
-  open_file(tab, text)
+pub fn text_file(name: Str, text: Str) -> TestFile { TestFile { name, body: text.bytes } }
+
+fn type_of(file: TestFile) -> Str {
+  match file.name.cut_last('.').1 {
+    some("txt") => "text/plain"
+    some("jpg") => "image/jpeg"
+    else => "application/json"
+  }
+}
+
+// The first screen opens dropped files, the form adds their lines, and the screen between turns
+// collects them.
+pub fn drop_on(tab: BrowserTab, files: [TestFile]) {
+  for file in files { tab.add_file(file.name, type_of(file), file.body) }
+  tab.drop_files(css(".drop-zone"), files.map(file => file.name[..]))
+}
+
+// A new tab, in which this has been opened as a file.
+pub fn tab_with_file(text: Str, browser: Str = "tab") -> BrowserTab {
+  tab = open_tab("/", browser: browser)
+  drop_on(tab, [text_file("study.json", text)])
   tab
 }
 
-// Everyone has finished the one passage. The first people have these marks, and the rest have none.
-pub fn meeting_of(
-  people: [Text],
-  labels: [Text],
-  passage: Str,
-  marked: [List<Span>],
-) -> BrowserTab {
-  var held = Study(Plan {
-    ..small_plan(),
-    people,
-    labels: labels.map(name => Label { name }),
-    passages: [passage],
-  })
+pub fn tab_with(held: Study) -> BrowserTab { tab_with_file(study_file.write(held)) }
 
-  for person in 0..people.size {
-    held.set_sheet(person, 0, finished(marked.get(person) else []))
-  }
-
-  held.open_meeting()
-  opened_file(study_file.write(held))
+pub fn start_meeting(tab: BrowserTab) {
+  for target in ["Open the meeting", "Show the marks"] { tab.click(target) }
 }
 
 pub const staff: List<Text> = ["Alexandra Okonkwo", "Alexander Berg", "Mei", "Sam", "Priyanka"]
@@ -60,10 +59,8 @@ pub const themes: List<Text> = [
 
 // Alexandra has given "I" the second label, and Alexander has given it the tenth.
 pub fn staff_meeting() -> BrowserTab {
-  meeting_of(staff, themes, "Most days I feel that nobody listens", [
-    [span(2, 3, 1)],
-    [span(2, 3, 9)],
-  ])
+  plan = plan_for(["Most days I feel that nobody listens"], people: staff, labels: themes)
+  tab_with(meeting_of(plan, [[span(2, 3, 1)], [span(2, 3, 9)]]))
 }
 
 pub fn guests_turn() -> BrowserTab {
@@ -110,12 +107,6 @@ pub fn example_disputes() -> BrowserTab {
 pub fn settle_as(tab: BrowserTab, dispute: Str, choice: Str) {
   tab.click(dispute)
   tab.click(css(".choice", showing: choice))
-}
-
-pub fn opened_in(browser: Str, text: Str) -> BrowserTab {
-  tab = open_tab("/", browser: browser)
-  open_file(tab, text)
-  tab
 }
 
 pub fn save_by(tab: BrowserTab, button: Str) -> TestFile {

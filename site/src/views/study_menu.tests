@@ -1,6 +1,6 @@
-import test_tabs { css, open_tab }
+import test_tabs { TestFile, open_tab }
 import ../rules/fixtures { saved_apostrophes }
-import ./steps { example_disputes, mark_words, marked_as, opened_file, settle_as }
+import ./steps { drop_on, example_disputes, mark_words, marked_as, settle_as, tab_with_file }
 
 with test_tabs
 
@@ -11,16 +11,14 @@ test "a saved file opens in another browser, and a damaged one is refused" {
   body = tab.downloads()[0].body
 
   other = open_tab("/", browser: "laptop")
-  other.add_file("cut.json", "application/json", body[..100])
-  other.add_file("whole.json", "application/json", body)
-  other.drop_files(css(".drop-zone"), ["cut.json"])
+  drop_on(other, [TestFile { name: "cut.json", body: body[..100] }])
   expect other.is_visible("That isn't a study that this page saved.")
-  other.drop_files(css(".drop-zone"), ["whole.json"])
+  drop_on(other, [TestFile { name: "whole.json", body }])
   expect other.is_visible("1 of 12 disputes settled")
 }
 
 test "a copy of an old study's setup, or its next round, splits words as a new study does" {
-  tab = opened_file(saved_apostrophes)
+  tab = tab_with_file(saved_apostrophes)
   route = each(["This study", "Edit a copy of the setup"], ["Outcome", "Plan the next round"])
   for target in route { tab.click(target) }
   tab.type("Passages", "L'Oréal quitte l'Italie")

@@ -2,10 +2,7 @@ import test_tabs { BrowserTab, TestFile, css, open_tab }
 import ../rules/fixtures { saved_apostrophes, saved_turns }
 import ../rules/helpers { anns_work, bos_work, in_meeting, marked_by, span, study_of, trips_plan }
 import ../rules/round { Label, Plan, Sheet }
-import ./steps {
-  drop_on, file_of, mark_words, progress, save_by, start_meeting, tab_with, tab_with_file,
-  take_turn, text_file,
-}
+import ./steps { drop_on, file_of, mark_words, progress, save_by, start_meeting, tab_with, tab_with_file, take_turn, text_file }
 import ../rules/study { Study }
 
 with test_tabs

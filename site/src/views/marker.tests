@@ -2,9 +2,7 @@ import test_tabs { BrowserTab, css, open_blank_tab }
 import ../rules/helpers { finished, plan_for, span, study_of }
 import ../rules/round { Plan }
 import ../rules/study { Study }
-import ./steps {
-  drop_on, file_of, guests_turn, mark_words, marked_as, start_meeting, tab_with, word,
-}
+import ./steps { drop_on, file_of, guests_turn, mark_words, marked_as, start_meeting, tab_with, word }
 
 with test_tabs
 

@@ -2,9 +2,7 @@ import test_tabs { css, open_tab }
 import ../rules/fixtures { saved_meeting }
 import ../rules/helpers { finished, small_plan, span, study_of }
 import ../rules/round { Sheet }
-import ./steps {
-  guests_turn, mark_words, new_study, start_meeting, tab_with, tab_with_file, take_turn,
-}
+import ./steps { guests_turn, mark_words, new_study, start_meeting, tab_with, tab_with_file, take_turn }
 
 with test_tabs
 

@@ -1,6 +1,7 @@
 // Steps that several screens' tests take.
 import test_tabs { BrowserTab, TestFile, css, open_tab }
-import ../rules/helpers { meeting_of, plan_for, span }
+import ../rules/helpers { marked_by, meeting_of, plan_for, span }
+import ../rules/round { Plan }
 import ../rules/study { Study }
 import ../rules/study_file
 
@@ -48,6 +49,25 @@ pub fn tab_with(held: Study) -> BrowserTab { tab_with_file(study_file.write(held
 
 pub fn start_meeting(tab: BrowserTab) {
   for target in ["Open the meeting", "Show the marks"] { tab.click(target) }
+}
+
+// What a browser has stored if it has two studies. The older is study 1.
+pub fn shelf_text(newer: Str, older: Str) -> Text {
+  "\{\"entries\":[\{\"id\":2,\"study\":{newer}\},\{\"id\":1,\"study\":{older}\}],\"last_id\":2\}"
+}
+
+// Ana and Ben have each marked one of its four words.
+pub fn study_called(title: Str) -> Text {
+  plan = Plan { ..plan_for(["a b c d"], labels: ["Red", "Green"]), title }
+  study_file.write(marked_by(plan, [[span(2, 3, 1)], [span(0, 1)]]))
+}
+
+// The first screen of a browser that has stored this, and then a sound study called Good.
+pub fn good_and(older: Str) -> BrowserTab {
+  tab = open_tab("/")
+  tab.store(:unsent, "studies", shelf_text(study_called("Good"), older))
+  tab.reload()
+  tab
 }
 
 pub const staff: List<Text> = ["Alexandra Okonkwo", "Alexander Berg", "Mei", "Sam", "Priyanka"]

@@ -1,9 +1,19 @@
-// Saving in a window that hasn't yet heard what another has saved. A page test has to fake that, so
-// the scripts in test/ try it in real windows too.
+// Saving beside another window. A page test has to fake a window that's behind, so the scripts in
+// test/ try that in real windows too.
 import test_tabs { BrowserTab, css, open_tab, wait }
-import ./views/steps { good_and, settle_as, shelf_text, study_called }
+import ./rules/helpers { jordan_trip }
+import ./views/steps { good_and, settle_as, shelf_text, study_called, tab_with }
 
 with test_tabs
+
+test "a turn gives way to the first screen when its study is deleted in another window" {
+  tab = tab_with(jordan_trip())
+  for target in ["Take Bo’s turn", "I'm Bo"] { tab.click(target) }
+  other = open_tab("/")
+  for target in ["Delete Trips", "Delete"] { other.click(target) }
+  expect tab.texts(css(".alert")) == ["That study isn't saved in this browser."]
+  expect tab.is_visible("Your studies") and tab.count(css(".list li")) == 0
+}
 
 test "someone who joins in two tabs at once is added once, so the study stays sound" {
   tab = good_and(study_called("Other"))

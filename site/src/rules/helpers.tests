@@ -66,6 +66,8 @@ pub fn whole_span(plan: Plan, label: Size = 0) -> Span { span(0, plan.words_in(0
 
 pub fn finished(spans: [Span]) -> Sheet { Sheet { marks: Marks.of(spans), is_finished: true } }
 
+const ann_and_bo: List<Text> = ["Ann", "Bo"]
+
 const three_trips: List<Text> = [
   "Kim Lee went to Paris",
   "Ana left Rome today",
@@ -73,7 +75,7 @@ const three_trips: List<Text> = [
 ]
 
 pub fn trips_plan(passages: [Text] = three_trips) -> Plan {
-  Plan { ..plan_for(passages, people: ["Ann", "Bo"], labels: ["Person", "Place"]), title: "Trips" }
+  Plan { ..plan_for(passages, people: ann_and_bo, labels: ["Person", "Place"]), title: "Trips" }
 }
 
 // The first people have these sheets, for the first passages.
@@ -112,6 +114,12 @@ pub fn anns_work() -> List<Sheet> {
 // In Trips, "Kim" and "Rome" are people, and "Paris" is a place.
 pub fn bos_work() -> List<Sheet> {
   [finished([span(0, 1), span(4, 5, 1)]), finished([span(2, 3)]), finished([])]
+}
+
+// Both have finished just the first passage, where Ann alone marked "Jordan", as a Person.
+pub fn jordan_trip(people: [Text] = ann_and_bo) -> Study {
+  plan = Plan { ..trips_plan(passages: ["We saw Jordan", "Ana left Rome"]), people }
+  marked_by(plan, [[span(2, 3)], []])
 }
 
 // The meeting has just opened, with five disputes. Only "New York" has no majority.

@@ -1,8 +1,13 @@
 import test_tabs { BrowserTab, TestFile, css, open_tab }
 import ../rules/fixtures { saved_apostrophes, saved_turns }
-import ../rules/helpers { anns_work, bos_work, in_meeting, marked_by, span, study_of, trips_plan }
+import ../rules/helpers {
+  anns_work, bos_work, in_meeting, jordan_trip, marked_by, span, study_of, trips_plan,
+}
 import ../rules/round { Label, Plan, Sheet }
-import ./steps { drop_on, file_of, mark_words, progress, save_by, start_meeting, tab_with, tab_with_file, take_turn, text_file }
+import ./steps {
+  drop_on, file_of, mark_words, progress, save_by, start_meeting, tab_with, tab_with_file,
+  take_turn, text_file,
+}
 import ../rules/study { Study }
 
 with test_tabs
@@ -134,6 +139,14 @@ test "people are matched by name, whatever the file's title, order and capitals"
   expect reported(tab) == ["copy.json: Took Bo’s work on 3 passages."]
   expect progress(tab) == ["Ann 3 of 3 finished", "Bo 3 of 3 finished"]
   expect tab.texts(css("h1")) == ["Trips"] and agreement(tab) == "0.52"
+}
+
+test "“ipek” joins beside “İpek”, and nothing is asked" {
+  tab = tab_with(jordan_trip(people: ["İpek", "Bo"]))
+  drop_on(tab, [file_of("b.json", jordan_trip(people: ["ipek", "Bo"]))])
+  expect tab.count(css("dialog")) == 0
+  expect reported(tab) == ["b.json: Took ipek’s work on 1 passage."]
+  expect progress(tab) == ["İpek", "Bo", "ipek"].map(name => "{name} 1 of 2 finished")
 }
 
 test "each refused file is named with its reason, adds nobody, and doesn't stop the rest" {

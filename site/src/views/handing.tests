@@ -1,8 +1,8 @@
 import test_tabs { css }
 import ../rules/fixtures { saved_turns }
-import ../rules/helpers { anns_work, bos_work, study_of, trips_plan }
+import ../rules/helpers { anns_work, bos_work, jordan_trip, study_of, trips_plan }
 import ../rules/round { Sheet }
-import ./steps { example_meeting, progress, save_by, tab_with, tab_with_file }
+import ./steps { drop_on, example_meeting, progress, save_by, tab_with, tab_with_file }
 
 with test_tabs
 
@@ -43,4 +43,27 @@ test "neither file is offered once the meeting is open" {
   tab = example_meeting()
   tab.click("This study")
   expect not tab.is_visible("Save a blank copy") and not tab.is_visible("Save my marks")
+}
+
+test "a blank copy's buttons follow its work, and opening it again makes just one more study" {
+  set_time_limit(120s)
+  blank = save_by(tab_with(jordan_trip()), "Save a blank copy")
+  tab = tab_with_file(blank.text(), browser: "second")
+  expect tab.texts(css(".people button")) == ["Start", "Start"]
+  for target in [
+    "Take Ann’s turn", "Finish passage", "End my turn", "Take Bo’s turn", "Finish passage",
+  ] {
+    tab.click(target)
+  }
+
+  tab.press("ctrl+enter")
+  tab.click("End my turn")
+  expect tab.texts(css(".people button")) == ["Continue", "Review"]
+  tab.click("Coding Agreement Meeting")
+  for _ in 0..2 {
+    drop_on(tab, [blank])
+    expect progress(tab) == ["Ann 0 of 2 finished", "Bo 0 of 2 finished"]
+    tab.click("Coding Agreement Meeting")
+    expect tab.texts(css(".list a")) == ["Trips", "Trips"]
+  }
 }

@@ -1,5 +1,5 @@
 import test_tabs { BoundingBox, BrowserTab, css }
-import ../rules/helpers { marked_by, meeting_of, plan_for, span, whole_span }
+import ../rules/helpers { marked_by, meeting_of, plan_for, span, trips_plan, whole_span }
 import ../rules/study { Study }
 import ../rules/words
 import ./steps { example_disputes, staff_meeting, start_meeting, tab_with }
@@ -214,5 +214,23 @@ test "an excerpt of a Hebrew passage runs from the right, even if it begins with
     expect tab.texts(css(".lanes"))[0].starts_with(opening)
     boxes = ["Waze", "לחברת", "Apple"].map(word => tab.bounding_box(css(".piece", text: word)))
     expect from_the_right(boxes) == [1, 2, 3]
+  }
+}
+
+// As in "w1 w2 w3".
+fn numbered_words(first: Size, last: Size) -> Text {
+  List.filled_by(last + 1 - first, at => "w{first + at}").join(" ")
+}
+
+test "an excerpt has 25 words on each side of its dispute, and “…” just where it's cut" {
+  plan = trips_plan(passages: [numbered_words(1, 60)])
+  tab = tab_with(meeting_of(plan, [[span(25, 26), span(33, 34), span(34, 35)]]))
+  for (step, excerpt) in [
+    ("Disputes", "{numbered_words(1, 51)} …"),
+    ("Next dispute", "… {numbered_words(9, 59)} …"),
+    ("Next dispute", "… {numbered_words(10, 60)}"),
+  ] {
+    tab.click(step)
+    expect tab.texts(css(".lanes")) == [excerpt]
   }
 }

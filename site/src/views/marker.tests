@@ -2,7 +2,9 @@ import test_tabs { BrowserTab, css, open_blank_tab }
 import ../rules/helpers { finished, plan_for, span, study_of }
 import ../rules/round { Plan }
 import ../rules/study { Study }
-import ./steps { drop_on, file_of, guests_turn, mark_words, marked_as, start_meeting, tab_with, word }
+import ./steps {
+  drop_on, file_of, guests_turn, mark_words, marked_as, start_meeting, tab_with, word,
+}
 
 with test_tabs
 
@@ -33,6 +35,22 @@ test "the keyboard alone can mark, and goes on from the last mark" {
   tab = guests_turn()
   for key in ["1", "right", "right", "shift+right", "1", "right", "9", "4"] { tab.press(key) }
   expect marked_as(tab, "Person") == ["Priya Nair"] and marked_as(tab, "Time") == ["who"]
+}
+
+test "only the first nine labels have keys, and Backspace erases" {
+  labels = List.filled_by(10, at => "L{at + 1}")
+  tab = tab_with(Study(plan_for(["a b c"], people: ["Ann", "Bo"], labels: labels)))
+  for target in ["Take Ann’s turn", word("a")] { tab.click(target) }
+  tab.press("9")
+  tab.click(word("c"))
+  tab.press("0")
+  expect marked_as(tab, "L9") == ["a"] and tab.texts(css("mark, .selected")) == ["a", "c"]
+  expect tab.count(css("mark")) == 1
+  expect tab.texts(css(".pen kbd")) == List.filled_by(9, at => "{at + 1}")
+  expect tab.texts(css(".pen:not(:has(kbd))")) == ["L10"]
+  for target in ["Label as L10", word("a")] { tab.click(target) }
+  tab.press("backspace")
+  expect tab.texts(css("mark")) == ["c"] and marked_as(tab, "L10") == ["c"]
 }
 
 test "a finger taps the first word and the last" {

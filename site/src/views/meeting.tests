@@ -1,8 +1,10 @@
 import test_tabs { css, open_tab }
 import ../rules/fixtures { saved_meeting }
-import ../rules/helpers { finished, small_plan, span, study_of }
+import ../rules/helpers { finished, in_meeting, jordan_trip, small_plan, span, study_of }
 import ../rules/round { Sheet }
-import ./steps { guests_turn, mark_words, new_study, start_meeting, tab_with, tab_with_file, take_turn }
+import ./steps {
+  guests_turn, mark_words, new_study, relabel, start_meeting, tab_with, tab_with_file, take_turn,
+}
 
 with test_tabs
 
@@ -57,4 +59,17 @@ test "in a new study, a name after an apostrophe is marked, scored and agreed al
   expect tab.downloads()[0]
     .text()
     .contains(`[{"start":12,"end":18,"text":"Italie","label":"Place"}]`)
+}
+
+test "“In dispute” goes by the marks and not the ruling, and Marks says who finished each passage" {
+  tab = tab_with(in_meeting(jordan_trip()))
+  in_dispute = css("#by-label tbody :is(td:first-child, td:last-child)")
+  expect tab.texts(in_dispute) == ["Person", "1", "Place", "0"]
+  relabel(tab, "Place")
+  tab.click("Agreement")
+  expect tab.is_visible("1 of 1 dispute settled")
+  expect tab.texts(in_dispute) == ["Person", "1", "Place", "0"]
+  tab.click("Marks")
+  expect tab.texts(css("article small"))
+    == ["Passage 1 · finished by Ann, Bo", "Passage 2 · finished by nobody"]
 }

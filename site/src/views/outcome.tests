@@ -1,6 +1,6 @@
 import test_tabs { BrowserTab, css }
-import ../rules/helpers { meeting_of, span, trips_plan }
-import ./steps { example_disputes, marked_as, save_by, settle_as, tab_with }
+import ../rules/helpers { in_meeting, jordan_trip, meeting_of, span, trips_plan }
+import ./steps { example_disputes, marked_as, relabel, save_by, settle_as, start_meeting, tab_with }
 
 with test_tabs
 
@@ -46,7 +46,7 @@ test "the next round has the notes in its guidelines, and replaces a draft only 
 // Only Ann marked "Jordan", as a Person. The meeting has made it a Place, and noted why.
 fn jordan() -> BrowserTab {
   tab = tab_with(meeting_of(trips_plan(passages: ["We saw Jordan"]), [[span(2, 3)]]))
-  for target in ["Disputes", "Mark it another way", "Label as Place"] { tab.click(target) }
+  relabel(tab, "Place")
   tab.type("What should they add?", "Countries count")
   tab
 }
@@ -80,4 +80,33 @@ test "a note loses the added label when its dispute is reopened or settled other
   tab.click(step)
   expect expect_filed_under(tab, ["Person"])
     == "- Person: Countries count (“Jordan” {outcome} in passage 1.)"
+}
+
+test "each download is named for its study, and the agreed labels have just the compared passage" {
+  tab = tab_with(jordan_trip())
+  start_meeting(tab)
+  relabel(tab, "Place")
+  for target in ["Outcome", "Minutes", "This study", "Save as a file", "Labels as JSON"] {
+    tab.click(target)
+  }
+
+  expect tab.downloads().map(file => file.name)
+    == ["Trips - minutes.md", "Trips.json", "Trips - agreed.jsonl"]
+  expect tab.downloads()[2].text()
+    == `{"passage":1,"text":"We saw Jordan","spans":[{"start":7,"end":13,"text":"Jordan","label":"Place"}],"unsettled":0}`
+      + "\n"
+}
+
+test "“Anything else?” ends the minutes' notes, and doesn't reach the next round" {
+  tab = tab_with(in_meeting(jordan_trip()))
+  relabel(tab, "Place")
+  tab.type("What should they add?", "Countries count")
+  tab.click("Outcome")
+  tab.type("Anything else?", "Read slowly")
+  expect save_by(tab, "Minutes").text().contains("\n- Read slowly\n\n## Boundary quibbles\n")
+  tab.click("Plan the next round")
+  fields = ["Title", "People", "Label 1", "Guideline 1", "Label 2", "Guideline 2", "Passages"]
+  expect fields.map(field => tab.value(field))
+    == ["Trips, round 2", "", "Person", "Countries count", "Place", "Countries count", ""]
+  expect not tab.screen().contains("Read slowly")
 }

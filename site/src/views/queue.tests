@@ -1,7 +1,9 @@
 import test_tabs { BrowserTab, css, open_tab }
 import ../rules/helpers { meeting_of, plan_for, span, visits }
 import ../rules/spans { Span }
-import ./steps { drop_on, example_disputes, example_meeting, file_of, marked_as, settle_as, tab_with }
+import ./steps {
+  drop_on, example_disputes, example_meeting, file_of, marked_as, settle_as, tab_with,
+}
 
 with test_tabs
 

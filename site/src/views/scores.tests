@@ -1,7 +1,9 @@
 import test_tabs { css }
 import ../rules/fixtures { saved_meeting }
 import ../rules/helpers { meeting_of, plan_for }
-import ./steps { example_meeting, new_study, staff_meeting, start_meeting, tab_with, tab_with_file, take_turn }
+import ./steps {
+  example_meeting, new_study, staff_meeting, start_meeting, tab_with, tab_with_file, take_turn,
+}
 
 with test_tabs
 

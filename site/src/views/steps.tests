@@ -129,6 +129,11 @@ pub fn settle_as(tab: BrowserTab, dispute: Str, choice: Str) {
   tab.click(css(".choice", showing: choice))
 }
 
+// Settles the first dispute on all its words, by way of "Mark it another way".
+pub fn relabel(tab: BrowserTab, label: Str) {
+  for target in ["Disputes", "Mark it another way", "Label as {label}"] { tab.click(target) }
+}
+
 pub fn save_by(tab: BrowserTab, button: Str) -> TestFile {
   tab.click(button)
   tab.downloads().last() else panic("nothing was downloaded")

@@ -82,6 +82,11 @@ def find(selector, text=""):
             f"(each.textContent + each.ariaLabel).includes({json.dumps(text)}))")
 
 
+def says(text):
+    """JavaScript for whether the page has this text."""
+    return f"document.body.textContent.includes({json.dumps(text)})"
+
+
 def choose_file(contents):
     """JavaScript that gives this, as JSON, to the screen's file input."""
     return f"""(input => {{
@@ -172,6 +177,13 @@ class Window:
 
     def click(self, selector, text=""):
         self.click_at(self.place_of(selector, text))
+
+    def press(self, *buttons):
+        for button in buttons:
+            self.click("button", button)
+
+    def start_meeting(self):
+        self.press("Open the meeting", "Show the marks")
 
     def type(self, text, keys_a_second):
         """Keeps its pace as a person does, whether or not the page keeps up."""

@@ -51,13 +51,8 @@ def differ(one, other):
     return max(abs(a - b) for a, b in zip(one, other)) > 100
 
 
-def press(window, *buttons):
-    for button in buttons:
-        window.click("button", button)
-
-
 def chosen_ruling(window):
-    press(window, "See an example meeting", "Disputes")
+    window.press("See an example meeting", "Disputes")
     window.click("#choice-1", "“Priya Nair”")
     window.wait_for(find("#choice-1[aria-pressed=true]"))
     chosen, other = (letters(window, f"#choice-{at} .quote")[1] for at in [1, 0])
@@ -108,24 +103,24 @@ def faults(window):
     yield from unreadable(window, "the first screen")
     yield from chosen_ruling(window)
     yield from unreadable(window, "a dispute")
-    press(window, "Mark it another way")
+    window.press("Mark it another way")
     yield from selected_words(window, "Mark it another way")
     yield from unreadable(window, "Mark it another way")
-    press(window, "Cancel")
+    window.press("Cancel")
     for part in ["Agreement", "Outcome", "Marks"]:
-        press(window, part)
+        window.press(part)
         yield from unreadable(window, part)
 
     window.visit("/?new")
     yield from unreadable(window, "the form")
     window.visit("/")
-    press(window, "Take a turn in the example")
+    window.press("Take a turn in the example")
     window.wait_for(find(".lobby"))
     yield from unreadable(window, "the screen between turns")
-    press(window, "Take Ben", "I'm Ben")
+    window.press("Take Ben", "I'm Ben")
     yield from selected_words(window, "a turn")
     yield from unreadable(window, "a turn")
-    press(window, "Mark as unfinished")
+    window.press("Mark as unfinished")
     yield from unreadable(window, "an unfinished turn")
 
 

@@ -2,34 +2,28 @@
 """In a large study, a window falls behind what's typed in another. It mustn't undo that work."""
 import json, time
 from concurrent.futures import ThreadPoolExecutor
-from chromium import Browser, find
+from chromium import Browser, find, says
+from studies import span, study
 
 NOTE = "Count the first three words as one span, and give it B whenever it opens a new thought"
 assert len(NOTE) == 86
 
 
-def study(passage_count, word_count):
+def large_study(passage_count, word_count):
     """Five people mark three words in twenty as A, but the fifth gives every fourth span B."""
-    def sheet(person):
-        spans = [{"from": at, "to": at + 3, "label": int(person == 4 and at % 80 == 0)}
-                 for at in range(0, word_count, 20)]
-        return {"marks": {"spans": spans}, "is_finished": True}
+    def spans(person):
+        return [span(at, at + 3, int(person == 4 and at % 80 == 0)) for at in range(0, word_count, 20)]
 
-    plan = {
-        "title": "Large",
-        "labels": [{"name": name, "guideline": ""} for name in "AB"],
-        "people": ["Ann", "Bo", "Cy", "Dee", "Eli"],
-        "passages": [" ".join(f"word{at}" for at in range(word_count))] * passage_count,
-    }
-    sheets = [[[person, at], sheet(person)] for person in range(5) for at in range(passage_count)]
-    return {"round": {"plan": plan, "sheets": sheets}, "minutes": None}
+    return study(
+        "Large", people=["Ann", "Bo", "Cy", "Dee", "Eli"], labels=["A", "B"],
+        passages=[" ".join(f"word{at}" for at in range(word_count))] * passage_count,
+        marked={(person, at): spans(person) for person in range(5) for at in range(passage_count)})
 
 
 def two_at_the_disputes(browser, large):
     first, second = browser.windows(2)
     first.open(large)
-    for button in ["Open the meeting", "Show the marks"]:
-        first.click("button", button)
+    first.start_meeting()
     first.click("[role=tab]", "Disputes")
     second.visit("/?study=1")
     second.click("[role=tab]", "Disputes")
@@ -65,15 +59,15 @@ def in_both_and_after_a_reload(windows, settled):
 
 
 def majority_after_a_note_and_a_ruling(browser):
-    first, second = two_at_the_disputes(browser, study(1, 10_000))
-    second.click("button", "Settle by majority")
+    first, second = two_at_the_disputes(browser, large_study(1, 10_000))
+    second.press("Settle by majority")
     settle = second.place_of("dialog button", "Settle")
     type_note(first)
     first.click(".choice .label-chip", "B")
     first.wait_for(chosen("B"))
     time.sleep(1)
     second.click_at(settle)
-    second.wait_for("document.body.textContent.includes('still open')")
+    second.wait_for(says("still open"))
     report = second.run("document.body.textContent.match(/Settled \\d+ .*? still open/)[0]")
     assert report == "Settled 124 disputes by majority. 0 are still open", report
     for window in in_both_and_after_a_reload([first, second], "125 of 125"):
@@ -83,7 +77,7 @@ def majority_after_a_note_and_a_ruling(browser):
 
 
 def ruling_after_a_note(browser):
-    first, second = two_at_the_disputes(browser, study(12, 3_000))
+    first, second = two_at_the_disputes(browser, large_study(12, 3_000))
     show_dispute(second, 1)
     choice = second.place_of(".choice .label-chip", "A")
     type_note(first)

@@ -3,7 +3,8 @@
 
 A page test sees only an element's box, and so can't tell where a highlight's first letter is.
 """
-from chromium import Browser, find
+from chromium import Browser, find, says
+from studies import span, study
 
 # A name may be lifted on its pole, whose foot is then on the line. It has to cover no words.
 STRAYS = """new Promise(drawn => requestAnimationFrame(() => setTimeout(drawn))).then(() =>
@@ -38,19 +39,12 @@ PASSAGES = [
 ]
 
 
-def study(passage, word_count, length):
+def all_marked(passage, word_count, length):
     """Ann and Bo have every word in a span of this length, but Bo has left out the first."""
-    spans = [{"from": at, "to": at + length, "label": at // length % 2}
-             for at in range(0, 3 * word_count - length, length)]
-    plan = {
-        "title": "Names",
-        "labels": [{"name": name, "guideline": ""} for name in ["Time", "Physical environment"]],
-        "people": ["Ann", "Bo"],
-        "passages": [passage * 3],
-        "splitting": "elisions",
-    }
-    sheets = [[[person, 0], {"marks": {"spans": spans[person:]}, "is_finished": True}] for person in [0, 1]]
-    return {"round": {"plan": plan, "sheets": sheets}, "minutes": None}
+    spans = [span(at, at + length, at // length % 2) for at in range(0, 3 * word_count - length, length)]
+    return study(
+        "Names", people=["Ann", "Bo"], labels=["Time", "Physical environment"], passages=[passage * 3],
+        marked={(0, 0): spans, (1, 0): spans[1:]}, splitting="elisions")
 
 
 def strays(window, screen, step):
@@ -64,25 +58,25 @@ def strays(window, screen, step):
 
 with Browser() as browser:
     window, = browser.windows(1)
-    window.click("button", "See an example meeting")
+    window.press("See an example meeting")
     window.click("[role=tab]", "Disputes")
-    window.click("button", "Settle by majority")
+    window.press("Settle by majority")
     window.click("dialog button", "Settle")
-    window.wait_for("document.body.textContent.includes('still open')")
+    window.wait_for(says("still open"))
     window.click("[role=tab]", "Outcome")
     found = strays(window, "The example", step=5)
 
     for passage, word_count in PASSAGES:
         for length in [1, 3]:
-            window.open(study(passage, word_count, length))
-            window.click("button", "Take Ann")
+            window.open(all_marked(passage, word_count, length))
+            window.press("Take Ann")
             window.click("dialog button", "I'm Ann")
             found += strays(window, "A turn", step=53)
-            for button in ["End my turn", "Open the meeting", "Show the marks", "Outcome"]:
-                window.click("button", button)
+            window.press("End my turn")
+            window.start_meeting()
+            window.press("Outcome")
             found += strays(window, "Outcome", step=53)
-            for button in ["Disputes", "Mark it another way"]:
-                window.click("button", button)
+            window.press("Disputes", "Mark it another way")
             found += strays(window, "Mark it another way", step=53)
 
     assert not found, "\n".join(found)

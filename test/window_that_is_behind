@@ -7,34 +7,27 @@ this doesn't depend on the study's size, or on the machine's speed.
 import json, time
 from collections import namedtuple
 from concurrent.futures import ThreadPoolExecutor
-from chromium import PATIENCE, Browser, choose_file, find
+from chromium import PATIENCE, Browser, choose_file, find, says
+from studies import finished, span, study
 
-PLAN = {
-    "title": "Trips",
-    "labels": [{"name": name, "guideline": ""} for name in ["Person", "Place"]],
-    "people": ["Ann", "Bo", "Cy"],
-    "passages": ["Kim left Paris for Rome", "Ana left Oslo"],
-}
+PEOPLE = ["Ann", "Bo", "Cy"]
 
 
-def sheet(*marked):
-    spans = [{"from": at, "to": at + 1, "label": label} for at, label in marked]
-    return {"marks": {"spans": spans}, "is_finished": True}
-
-
-def study(*sheets, **changes):
-    return {"round": {"plan": PLAN | changes, "sheets": sheets}, "minutes": None}
+def trips(marked, title="Trips"):
+    return study(title, people=PEOPLE, labels=["Person", "Place"],
+                 passages=["Kim left Paris for Rome", "Ana left Oslo"], marked=marked)
 
 
 # "Paris" and "Rome" are disputed, and a majority has each as a Place.
-TRIPS = study(*[[[person, 0], sheet((2, label), (4, label))] for person, label in enumerate([1, 1, 0])])
+TRIPS = trips({(person, 0): [span(2, 3, label), span(4, 5, label)] for person, label in enumerate([1, 1, 0])})
 
 
-def press(selector, text=""):
+# A busy window can't be clicked or typed in from outside, so each change is JavaScript for it to run.
+def clicking(selector, text=""):
     return f"{find(selector, text)}.click()"
 
 
-def write(selector, text):
+def typing(selector, text):
     return f"""(field => {{
         field.value = {json.dumps(text)}
         field.dispatchEvent(new Event('input', {{bubbles: true}}))
@@ -65,67 +58,67 @@ WORDS = {"Ana": 0, "Oslo": 2, "Paris": 2, "Rome": 4}
 
 
 def span_on(word, label):
-    return {"from": WORDS[word], "to": WORDS[word] + 1, "label": label}
+    return span(WORDS[word], WORDS[word] + 1, label)
 
 
 def ruling(word, choice, expected):
-    return Change(f"the ruling on {word}", DISPUTES + [(".entry", word)], press(".choice", choice),
+    return Change(f"the ruling on {word}", DISPUTES + [(".entry", word)], clicking(".choice", choice),
                   lambda studies: minutes(studies, "rulings").get(WORDS[word]) == expected)
 
 
 def reopen(word):
     entry = (".entry", word)
     return Change(f"the ruling on {word}", DISPUTES + [entry, (".choice", "Place"), entry],
-                  press("button", "Reopen"),
+                  clicking("button", "Reopen"),
                   lambda studies: WORDS[word] not in minutes(studies, "rulings"))
 
 
 def note(word, text):
-    return Change(f"the note on {word}", DISPUTES + [(".entry", word)], write("textarea", text),
+    return Change(f"the note on {word}", DISPUTES + [(".entry", word)], typing("textarea", text),
                   lambda studies: minutes(studies, "notes").get(WORDS[word]) == text)
 
 
 def general_note(text):
-    return Change("the general note", [("[role=tab]", "Outcome")], write("textarea", text),
+    return Change("the general note", [("[role=tab]", "Outcome")], typing("textarea", text),
                   lambda studies: studies["Trips"]["minutes"]["general_note"] == text)
 
 
 def in_turn(person, word, script, is_made):
-    name = PLAN["people"][person]
+    name = PEOPLE[person]
     route = [("button", f"Take {name}"), ("dialog button", f"I'm {name}"), (".word", word)]
     return Change(f"{name}'s work", route, script,
                   lambda studies: (own := sheets(studies).get((person, 1))) and is_made(own))
 
 
 def mark(person, word):
-    return in_turn(person, word, press(".pen", "Person"),
+    return in_turn(person, word, clicking(".pen", "Person"),
                    lambda own: span_on(word, 0) in own["marks"]["spans"])
 
 
 def finish(person):
-    return in_turn(person, "Ana", press("button", "Finish passage"), lambda own: own["is_finished"])
+    return in_turn(person, "Ana", clicking("button", "Finish passage"), lambda own: own["is_finished"])
 
 
 def join(name):
-    script = f"{write('form input', name)}; queueMicrotask(() => {press('button', 'Join')})"
+    script = f"{typing('form input', name)}; queueMicrotask(() => {clicking('button', 'Join')})"
     return Change(f"{name}'s joining", [], script,
                   lambda studies: name in studies["Trips"]["round"]["plan"]["people"])
 
 
 def collect(person):
-    return Change(f"file {person}", [], choose_file(study([[person, 1], sheet((0, 0))])),
-                  lambda studies: sheets(studies).get((person, 1)) == sheet((0, 0)))
+    return Change(f"file {person}", [], choose_file(trips({(person, 1): [span(0, 1)]})),
+                  lambda studies: sheets(studies).get((person, 1)) == finished([span(0, 1)]))
 
 
 majority = Change("the majorities", DISPUTES + [("button", "by majority")],
-                  press("dialog button", "Settle"),
+                  clicking("dialog button", "Settle"),
                   lambda studies: len(minutes(studies, "rulings")) == 2)
 open_meeting = Change("the meeting", [("button", "Open the meeting")],
-                      press("dialog button", "Show the marks"),
+                      clicking("dialog button", "Show the marks"),
                       lambda studies: studies["Trips"].get("minutes"))
-add = Change("a new study", HOME, press("button", "See an example meeting"),
+add = Change("a new study", HOME, clicking("button", "See an example meeting"),
              lambda studies: "Names in the Portmarrow Gazette" in studies)
-delete = Change("a spare study", HOME + [("button", "Delete Spare")], press("dialog button", "Delete"),
+delete = Change("a spare study", HOME + [("button", "Delete Spare")], clicking("dialog button", "Delete"),
                 lambda studies: "Spare" not in studies)
 
 
@@ -155,7 +148,7 @@ def make(window, change):
 
 def new_windows(count, is_meeting):
     windows = browser.windows(count)
-    windows[0].open(study(title="Spare"))
+    windows[0].open(trips({}, title="Spare"))
     windows[0].open(TRIPS)
     if is_meeting:
         get_ready(windows[0], open_meeting)
@@ -176,7 +169,7 @@ def undone_by(late, earlier, is_meeting):
         first.close()
 
     def has_refused():
-        return second.run("document.body.textContent.includes('Another window changed')")
+        return second.run(says("Another window changed"))
 
     wait_until(lambda: has_refused() or late.is_made(saved(second)), f"{late.about} came to nothing")
     undone = [change.about for change in earlier if not change.is_made(saved(second))]

@@ -5,7 +5,8 @@ Every other word is in the other script, so each word has to follow the last in 
 direction. The whole screen is searched for them, whatever it is that quotes them.
 """
 import json
-from chromium import Browser, find
+from chromium import Browser, find, says
+from studies import span, study
 
 LATIN, HEBREW, ARABIC = "bcdfghjk", "אבגדהוזח", "بتثجحخسش"
 
@@ -37,16 +38,11 @@ def words_of(scripts, lengths):
     return [word(at) for at in range(64)]
 
 
-def study(words, start):
+def mixed_study(words, start):
     """Ann has one long span where Bo has two. Any excerpt leaves out the passage's beginning."""
-    def sheet(*edges):
-        spans = [{"from": start + first, "to": start + end, "label": 0} for first, end in edges]
-        return {"marks": {"spans": spans}, "is_finished": True}
-
-    plan = {"title": "Mixed", "labels": [{"name": "Thing", "guideline": ""}],
-            "people": ["Ann", "Bo"], "passages": [" ".join(words)]}
-    sheets = [[[0, 0], sheet((0, 5))], [[1, 0], sheet((0, 3), (3, 6))]]
-    return {"round": {"plan": plan, "sheets": sheets}, "minutes": None}
+    anns, bos = [span(start, start + 5)], [span(start, start + 3), span(start + 3, start + 6)]
+    return study("Mixed", people=["Ann", "Bo"], labels=["Thing"], passages=[" ".join(words)],
+                 marked={(0, 0): anns, (1, 0): bos})
 
 
 def scrambled(window, words, start, is_right_to_left):
@@ -58,32 +54,27 @@ def scrambled(window, words, start, is_right_to_left):
         assert count > 30, screen
         found.extend(f"{screen}: .{place}" for place in wrong)
 
-    def press(*buttons):
-        for button in buttons:
-            window.click("button", button)
-
-    def says(text):
-        return f"document.body.textContent.includes({json.dumps(text)})"
-
-    window.open(study(words, start))
-    press("Take Ann", "I'm Ann")
+    window.open(mixed_study(words, start))
+    window.press("Take Ann", "I'm Ann")
     window.click(".word", words[start])
     look("A turn", says("Choose a label for"))
-    press("End my turn", "Open the meeting", "Show the marks", "Marks")
+    window.press("End my turn")
+    window.start_meeting()
+    window.press("Marks")
     look("Marks", find(".lanes"))
-    press("Disputes")
+    window.press("Disputes")
     window.click(".choice", "Ann")
     window.click("textarea")
     window.type("x", keys_a_second=100)
     look("A dispute", says("Reopen"))
-    press("Next dispute")
+    window.press("Next dispute")
     look("A blocked dispute", says("its own place in the queue"))
-    press("Mark it another way")
+    window.press("Mark it another way")
     window.click(".pen")
     window.click(".word", words[0])
     window.click(".pen")
     look("Mark it another way", says("Include at least one word"))
-    press("Cancel", "Outcome")
+    window.press("Cancel", "Outcome")
     look("Outcome", find(".note"))
     return found
 

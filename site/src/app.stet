@@ -28,7 +28,7 @@ view Page() {
   live leaving =
     router.hold_before_leaving(@has_save_failed or shelf.has_waiting_edits, "Leave without saving?")
 
-  // The work lasts as long as the tab does, so moving between screens needs no question.
+  // The work lasts as long as the window does, so moving between screens needs no question.
   task allow_moves {
     run while @leaving.is_held
 
@@ -87,7 +87,7 @@ view StudyScreen(study: Study) {
   // This isn't saved, so whoever opens the page next doesn't land in someone else's turn.
   var turn: Size? = none
 
-  // This outlasts the screen between turns, since another tab may open the meeting mid-question.
+  // This outlasts the screen between turns, since another window may open the meeting mid-question.
   live collection = collector.collection()
 
   fn start_turn(person: Size) {

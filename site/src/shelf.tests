@@ -17,7 +17,7 @@ test "changing or deleting one study leaves the others alone" {
   for target in ["Delete Saved in January", "Delete"] { tab.click(target) }
   expect tab.texts(css(".list small")) == ["Taking turns · Amara, Ben, Chloé, Guest"]
 
-  // A tab that's still at the deleted study's address mustn't be given the next one.
+  // A window that's still at the deleted study's address mustn't be given the next one.
   tab.click("See an example meeting")
   expect tab.address() == "/?study=3"
 }

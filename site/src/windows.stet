@@ -7,8 +7,14 @@ import browser
 
 const count_key = "studies.saves"
 
-// Each save that hasn't ended, by its number, and whether it may go ahead.
-var saves = Map<Int, Bool>()
+// The browser holds its lock while a callback runs, and a save's result or failure can't come back
+// out of that. So a save runs in its caller, while an action holds the lock beside it. An action
+// can't be awaited, so the two signal through `saves`: the action sets the save's stage once it has
+// the lock, and lets go when the save removes itself.
+type Stage = waiting_for_lock | going_ahead
+
+// Each of this window's saves that hasn't ended, by its number.
+var saves = Map<Int, Stage>()
 var last_number = 0
 
 pub live is_saving = not @saves.is_empty()
@@ -17,10 +23,12 @@ pub live is_saving = not @saves.is_empty()
 pub fn save_alone<R: Owned, E>(save: fn() -> R fails E) -> R fails E {
   @last_number += 1
   number = @last_number
-  @saves[number] = false
+  @saves[number] = :waiting_for_lock
+
+  // This frees the lock however the save ends, even if its caller is stopped while it waits.
   _ending = on_exit(() => _ = @saves.swap_remove(number))
   hold_lock_for(number)
-  await until @saves.get(number) == true
+  await until @saves.get(number) == :going_ahead
 
   count = await catch_up()
   outcome = save()
@@ -32,15 +40,16 @@ action hold_lock_for(number: Int) {
   overlap if running
 
   // A page that isn't on https or localhost has no locks, and nor has one that's refused storage.
-  if not navigator.supports("locks") { return await allow(number) }
-  _ = await navigator.locks.request("studies", _ => await allow(number)) catch _ {
-    return await allow(number)
+  // The save then goes ahead without one.
+  if not navigator.supports("locks") { return await see_through(number) }
+  _ = await navigator.locks.request("studies", _ => await see_through(number)) catch _ {
+    return await see_through(number)
   }
 }
 
-// Returns when that save has ended.
-fn allow(number: Int) {
-  if @saves.has(number) { @saves[number] = true }
+// Lets the save go ahead, unless it was stopped while it waited, and returns when it has ended.
+fn see_through(number: Int) {
+  if @saves.has(number) { @saves[number] = :going_ahead }
   await until not @saves.has(number)
 }
 

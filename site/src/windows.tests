@@ -26,8 +26,8 @@ test "someone who joins in two tabs at once is added once, so the study stays so
   expect tab.texts(css(".person strong")) == ["Ana", "Ben", "Cy", "Dee"]
 }
 
-// The tab shows the example's first dispute. Another has given that a note and counted its save in
-// the file, but nothing has reached this tab's storage. Also returns what's on its way there.
+// The window shows the example's first dispute. Another has given that a note and counted its save
+// in the file, but nothing has reached this one's storage. Also returns what's on its way there.
 fn tab_that_is_behind() -> (BrowserTab, Text) {
   other = steps.example_disputes()
   before = other.stored(:unsent, "studies")

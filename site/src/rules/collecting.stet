@@ -36,7 +36,7 @@ pub fn Difference.is_finished_in_file(self) -> Bool { @in_file.is_finished }
 
 pub data Question { person: Size, name: Text, differences: List<Difference> }
 
-// An answer holds its whole question, so it stops counting if another tab changes the work.
+// An answer holds its whole question, so it stops counting if another window changes the work.
 pub data Answer { question: Question, uses_file: Bool }
 
 pub data Arrival { name: Text, passage_count: Int }

@@ -36,7 +36,7 @@ pub fn Edit.apply(self, edit held: Study) -> ignorable Bool {
 
   found = in_place_of(@wanted, held)
   if found == @wanted { return true }
-  if found != @seen or (@wanted is :sheet(..)) != (held.minutes is none) { return false }
+  if found != @seen or not is_timely(@wanted, held) { return false }
   match @wanted {
     :sheet(person, passage, sheet) => held.set_sheet(person, passage, sheet)
     :ruling(id, some(ruling)) => held.settle(id, ruling) catch _ { return false }
@@ -45,6 +45,14 @@ pub fn Edit.apply(self, edit held: Study) -> ignorable Bool {
   }
 
   true
+}
+
+// Marks are made before the meeting, and rulings and notes in it.
+fn is_timely(work: Work, held: Study) -> Bool {
+  match work {
+    :sheet(..) => held.minutes is none
+    :ruling(..) | :note(..) => held.minutes is not none
+  }
 }
 
 // Every sheet, ruling and note is as it was, unless it was the very one that was seen.

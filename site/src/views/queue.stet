@@ -35,7 +35,7 @@ pub view Queue(round: Round, minutes: Minutes, items: [Item], edit current: Item
     detail = "Each gets the choice of more than half of those who finished its passage, and can be reopened."
     if not await dialog.confirm(question, detail, accept: "Settle") { return }
 
-    // Another tab may have settled some meanwhile, so the figures come from the newest saved study.
+    // Another window may have settled some meanwhile, so the figures come from the newest study.
     (count, still_open) = await shelf.settle_by_majority(offered) else return
     toasts.show(
       "Settled {count.with_noun("dispute", "disputes")} by majority. {still_open.size.with_noun("is", "are")} still open.",

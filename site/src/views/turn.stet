@@ -31,7 +31,7 @@ pub view Turn(
   fn save(take changed: Sheet) { on.save((@passage, changed)) }
 
   // The history only applies while the page still shows what it last led to. That stops being true
-  // on another passage, or when another tab has changed this one.
+  // on another passage, or when another window has changed this one.
   var history = undo.History<Marks>.new()
   var latest: (Size, Marks)? = none
   live can_undo = @history.can_undo() and @latest == some((@passage, @sheet.marks))

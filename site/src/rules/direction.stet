@@ -24,9 +24,3 @@ pub fn of_letter(character: Char) -> Direction? {
     else => :ltr
   }
 }
-
-// Part of a passage, to go in one of the page's own sentences, which run left to right. It may have
-// unseen characters around it, so it isn't for a download.
-pub fn Direction.in_sentence(self, part: Str) -> Text {
-  if self == :rtl { "\u{2067}{part}\u{2069}" } else { Text(part) }
-}

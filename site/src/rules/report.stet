@@ -46,10 +46,10 @@ fn example_of(plan: Plan, minutes: Minutes, item: Item) -> Example {
 }
 
 pub fn Example.on_screen(self, plan: Plan) -> Text {
-  @sentence(plan.quote_in_sentence(@passage, @span))
+  @sentence(plan.passage(@passage).quote(@span).in_sentence())
 }
 
-fn Example.in_minutes(self, plan: Plan) -> Text { @sentence(plan.quote(@passage, @span)) }
+fn Example.in_minutes(self, plan: Plan) -> Text { @sentence(plan.text_of(@passage, @span)) }
 
 fn Example.sentence(self, quote: Str) -> Text { "“{quote}” {@outcome} in passage {@passage + 1}." }
 

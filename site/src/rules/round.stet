@@ -3,8 +3,8 @@ import json { Json }
 import unicode
 import ./agenda { Item }
 import ./agreement { Tally }
-import ./direction { Direction }
 import ./pairing { Mark }
+import ./passage { Passage }
 import ./spans { Marks, Reading, Span }
 import ./words { Splitting, Word }
 
@@ -26,15 +26,12 @@ pub fn Plan.words_in(self, passage: Size) -> List<Word> {
   words.split(@passages[passage], @splitting)
 }
 
-pub fn Plan.quote(self, passage: Size, span: Span) -> Text {
+pub fn Plan.passage(self, at: Size) -> Passage { Passage(@passages[at], @splitting) }
+
+// A span's words as they were written, for a download. A screen takes `Passage.quote`, which also
+// has their direction.
+pub fn Plan.text_of(self, passage: Size, span: Span) -> Text {
   words.quote(@words_in(passage)[span.from..span.to])
-}
-
-pub fn Plan.direction_of(self, passage: Size) -> Direction { Direction.of(@passages[passage]) }
-
-// A quote for a sentence on the screen.
-pub fn Plan.quote_in_sentence(self, passage: Size, span: Span) -> Text {
-  @direction_of(passage).in_sentence(@quote(passage, span))
 }
 
 pub fn Plan.fits(self, passage: Size, marked: [Span]) -> Bool {
@@ -159,13 +156,13 @@ pub fn Round.tally(self, people: [Size]) -> Tally {
   }
 
   var tally = Tally(@plan.labels.size)
-  for passage, text in @plan.passages {
+  for passage in 0..@plan.passages.size {
     invariant tally.label_count() == @plan.labels.size
     invariant every category in 0..=@plan.labels.size {
       tally.uses(category) == range_list(0, passage).sum(done => @uses_in(done, people, category))
     }
 
-    tally.add_passage(words.split(text, @plan.splitting).size, @readings(passage, people))
+    tally.add_passage(@plan.words_in(passage).size, @readings(passage, people))
   }
 
   tally

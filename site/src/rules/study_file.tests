@@ -51,7 +51,7 @@ test "a file is refused if its rulings give a word two labels" {
 fn opened(saved: Str) -> Study { read(saved) else panic("a saved study no longer opens") }
 
 fn spans_text(plan: Plan, passage: Size, marked: [Span]) -> Text {
-  marked.map(span => "{plan.quote(passage, span)}={plan.labels[span.label].name}").join(", ")
+  marked.map(span => "{plan.text_of(passage, span)}={plan.labels[span.label].name}").join(", ")
 }
 
 test "a study saved in January 2027 has its words in the same places" {
@@ -112,7 +112,7 @@ test "a meeting saved in January 2027 opens with each ruling and note on its own
       none => Text("open")
     }
 
-    "{plan.quote(item.id.passage, item.extent())}: {ruling} [{minutes.note_on(item.id)}]"
+    "{plan.text_of(item.id.passage, item.extent())}: {ruling} [{minutes.note_on(item.id)}]"
   })
 
   expect lines == [

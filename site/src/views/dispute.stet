@@ -29,7 +29,7 @@ fn settle(plan: Plan, id: ItemId, ruling: Ruling) -> Bool {
 }
 
 fn overlap_message(plan: Plan, id: ItemId, agreed: Span) -> Text {
-  "That overlaps “{plan.quote_in_sentence(id.passage, agreed)}”, which is already agreed."
+  "That overlaps “{plan.passage(id.passage).quote(agreed).in_sentence()}”, which is already agreed."
 }
 
 pub view Dispute(round: Round, minutes: Minutes, item: Item) {
@@ -77,7 +77,8 @@ pub view Dispute(round: Round, minutes: Minutes, item: Item) {
 view Crossing(plan: Plan, item: Item) {
   <small class="muted">
     for mark in item.crossing key (mark.person, mark.span.from) {
-      "{plan.people[mark.person]} has “{plan.quote_in_sentence(item.id.passage, mark.span)}” as {plan.labels[mark.span.label].name}. "
+      quote = plan.passage(item.id.passage).quote(mark.span)
+      "{plan.people[mark.person]} has “{quote.in_sentence()}” as {plan.labels[mark.span.label].name}. "
     }
     "That has its own place in the queue."
   </small>
@@ -98,7 +99,7 @@ fn choices_for(plan: Plan, item: Item, current: Ruling?) -> List<Choice> {
 
 view Choices(plan: Plan, minutes: Minutes, item: Item) {
   live current: Ruling? = minutes.rulings.get(item.id)
-  live direction = plan.direction_of(item.id.passage)
+  live passage = plan.passage(item.id.passage)
 
   <div class="choices" role="group" aria-label="Settle it">
     for at, choice in choices_for(plan, item, @current) {
@@ -112,7 +113,8 @@ view Choices(plan: Plan, minutes: Minutes, item: Item) {
       >
         match choice.ruling {
           :keep(span) => {
-            <span class="quote" dir={@direction.name}>"“{plan.quote(item.id.passage, span)}”"</span>
+            quote = @passage.quote(span)
+            <span class="quote" dir={quote.direction.name}>"“{quote.text}”"</span>
             <LabelChip labels={plan.labels} label={span.label}/>
           }
           :drop => <span class="quote">
@@ -150,7 +152,8 @@ view Note(plan: Plan, minutes: Minutes, item: Item) {
 }
 
 view AnotherWay(plan: Plan, minutes: Minutes, item: Item, on.close) {
-  live disputed = plan.quote_in_sentence(item.id.passage, item.extent())
+  live passage = plan.passage(item.id.passage)
+  live disputed = @passage.quote(item.extent()).in_sentence()
 
   fn keep(span: Span) {
     if not span.overlaps(item.extent()) {
@@ -163,8 +166,7 @@ view AnotherWay(plan: Plan, minutes: Minutes, item: Item, on.close) {
   <dialog.Dialog class="roomy" aria-label="Mark it another way" on.close={on.close()}>
     <h2>"How should “{@disputed}” be marked?"</h2>
     <Marker
-      text={plan.words_in(item.id.passage)}
-      direction={plan.direction_of(item.id.passage)}
+      passage={@passage}
       marks={Marks.of(minutes.agreed(item.id.passage))}
       initial={item.extent()}
       has_eraser={false}

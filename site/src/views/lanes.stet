@@ -14,12 +14,13 @@ const tag_letter_width = 0.37
 
 // With a `focus`, everything else is faded, and a long passage is cut down to the words around it.
 pub view Lanes(plan: Plan, passage: Size, readings: [Reading], focus: Span? = none) {
-  live text = plan.words_in(passage)
+  live whole = plan.passage(passage)
+  live text = @whole.words
   live area = focus else Span { from: 0, to: @text.size, label: 0 }
   live from = max(@area.from - words_of_context, 0)
   live to = min(@area.to + words_of_context, @text.size)
   live short_names = initials.of_all(plan.people)
-  live flow = flow_of(plan.direction_of(passage), @text[@from..@to])
+  live flow = flow_of(@whole.direction, @text[@from..@to])
 
   <p class="passage lanes" dir={@flow.overall.name} style.--lanes={readings.size}>
     if @from > 0 { "… " }

@@ -1,10 +1,9 @@
 // A passage with one set of spans highlighted, each under the name of its label.
 import browser
-import ../rules/direction { Direction }
 import ../rules/flags { Flag, Place }
+import ../rules/passage { Passage }
 import ../rules/round { Label }
 import ../rules/spans { Span }
-import ../rules/words { Word }
 import ./labels { hue_of }
 
 // Words in a row that are all in one span, or all in none.
@@ -24,35 +23,34 @@ fn runs_of(word_count: Size, marked: [Span]) -> List<Run> {
 
 // Draw it inside a `ClearNames`.
 pub view MarkedText(
-  text: [Word],
-  direction: Direction,
+  passage: Passage,
   marked: [Span],
   labels: [Label],
-  word: view(Size) = view(at) { {text[at].text} },
+  word: view(Size) = view(at) { {passage.words[at].text} },
 ) {
-  <p class="passage marked" dir={direction.name}>
-    for run in runs_of(text.size, marked) {
-      {text[run.from].before}
+  <p class="passage marked" dir={passage.direction.name}>
+    for run in runs_of(passage.words.size, marked) {
+      {passage.words[run.from].before}
       if run.label is some(label) {
         <mark class="hued" style.--hue={hue_of(label)} data-label={labels[label].name}>
           // Nothing empty may come before the first word, or a line could break between them.
           <span class="headroom"><span>word(run.from)</span></span>
-          <Rest text={text} run={run} word={word}/>
+          <Rest passage={passage} run={run} word={word}/>
           <span class="pole"><span class="flag" data-name={labels[label].name}></span></span>
         </mark>
       } else {
         word(run.from)
-        <Rest text={text} run={run} word={word}/>
+        <Rest passage={passage} run={run} word={word}/>
       }
-      {text[run.to - 1].after}
+      {passage.words[run.to - 1].after}
     }
   </p>
 }
 
 // What follows a run's first word, without the punctuation at its end.
-view Rest(text: [Word], run: Run, word: view(Size)) {
+view Rest(passage: Passage, run: Run, word: view(Size)) {
   for at in run.from + 1..run.to {
-    "{text[at - 1].after}{text[at].before}"
+    "{passage.words[at - 1].after}{passage.words[at].before}"
     word(at)
   }
 }

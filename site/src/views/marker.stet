@@ -1,12 +1,10 @@
 // A passage in which to select words and label them, by mouse, finger or keyboard.
 import icons { Icon }
-import unicode
 import widgets/shortcuts { Command }
-import ../rules/direction { Direction }
+import ../rules/passage { Passage }
 import ../rules/round { Label }
 import ../rules/selection { Selection }
 import ../rules/spans { Marks, Span }
-import ../rules/words { Word }
 import ./labels { hue_of }
 import ./marked_text { ClearNames, MarkedText }
 
@@ -29,8 +27,7 @@ pub fn commands(labels: [Label]) -> List<Command<MarkerKey>> {
 }
 
 pub view Marker(
-  text: [Word],
-  direction: Direction,
+  passage: Passage,
   marks: Marks,
   labels: [Label],
   initial: Span? = none,
@@ -85,7 +82,7 @@ pub view Marker(
       @selected
     }
 
-    moved = from?.moved(step, text.size, extends) else Selection { anchor: 0, end: 0 }
+    moved = from?.moved(step, passage.words.size, extends) else Selection { anchor: 0, end: 0 }
     @selected = moved
     Window.scroll_into_view("word-{moved.end}")
   }
@@ -120,7 +117,7 @@ pub view Marker(
   <div class="marker" tabindex="-1" on.keydown={press_key(event)}>
     <div id="marker" role="application" aria-label="Words to mark" tabindex="0" autofocus>
       <ClearNames>
-        <MarkedText text={text} direction={direction} marked={marks.spans} labels={labels}>
+        <MarkedText passage={passage} marked={marks.spans} labels={labels}>
           view word(at) {
             <span
               id="word-{at}"
@@ -130,15 +127,14 @@ pub view Marker(
               on.pointerenter={drag_to(at)}
               on.pointerup={if event.touch { tap(at) }}
             >
-              {text[at].text}
+              {passage.words[at].text}
             </span>
           }
         </MarkedText>
       </ClearNames>
     </div>
     <Pens
-      text={text}
-      direction={direction}
+      passage={passage}
       marks={marks}
       labels={labels}
       area={@area}
@@ -149,8 +145,7 @@ pub view Marker(
 }
 
 view Pens(
-  text: [Word],
-  direction: Direction,
+  passage: Passage,
   marks: Marks,
   labels: [Label],
   area: Span?,
@@ -160,8 +155,7 @@ view Pens(
   <div class="pens">
     <p class="muted" role="status">
       if area is some(span) {
-        quote = unicode.truncate(words.quote(text[span.from..span.to]), 48)
-        "Choose a label for “{direction.in_sentence(quote)}”."
+        "Choose a label for “{passage.quote(span).truncated(48).in_sentence()}”."
       } else {
         <span class="for-mouse">"Click a word or drag across several, then choose a label."</span>
         <span class="for-touch">"Tap the first word and the last, then a label."</span>

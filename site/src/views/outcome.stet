@@ -73,8 +73,7 @@ view AgreedLabels(round: Round, minutes: Minutes, items: [Item], on.discuss: Lis
           }
         </small>
         <MarkedText
-          text={round.plan.words_in(passage)}
-          direction={round.plan.direction_of(passage)}
+          passage={round.plan.passage(passage)}
           marked={minutes.agreed(passage)}
           labels={round.plan.labels}
         />

@@ -4,11 +4,10 @@ import extra/tree_view
 import widgets/dialog
 import widgets/toasts
 import ../rules/agenda { Item, ItemId, Kind }
-import ../rules/direction { Direction }
 import ../rules/majority
 import ../rules/minutes { Minutes }
+import ../rules/passage { Quote }
 import ../rules/round { Plan, Round }
-import ../rules/words
 import ../shelf
 import ./dispute { Dispute }
 
@@ -79,7 +78,7 @@ pub view Queue(round: Round, minutes: Minutes, items: [Item], edit current: Item
 }
 
 // A branch's id is its kind's name, and a leaf's is its position among the items.
-fn branches(texts: [List<words.Word>], minutes: Minutes, items: [Item]) -> List<tree_view.Item> {
+fn branches(items: [Item], quotes: [Quote], minutes: Minutes) -> List<tree_view.Item> {
   var kinds = Kind.all.map(kind => {
     of_kind = items.filter(item => item.kind == kind)
     detail = "{of_kind.size - minutes.open_count(of_kind)}/{of_kind.size}"
@@ -87,23 +86,21 @@ fn branches(texts: [List<words.Word>], minutes: Minutes, items: [Item]) -> List<
   })
 
   for at, item in items {
-    extent = item.extent()
-    label = words.quote(texts[item.id.passage][extent.from..extent.to])
-    kinds[Int(item.kind)].children.push(tree_view.Item { id: "{at}", label })
+    kinds[Int(item.kind)].children.push(tree_view.Item { id: "{at}", label: quotes[at].text })
   }
 
   kinds
 }
 
 view ByKind(plan: Plan, minutes: Minutes, items: [Item], current: ItemId?, on.pick: ItemId) {
-  live texts = plan.passages.map(passage => words.split(passage, plan.splitting))
-  live directions = plan.passages.map(passage => Direction.of(passage))
+  live passages = List.filled_by(plan.passages.size, at => plan.passage(at))
+  live quotes = items.map(item => @passages[item.id.passage].quote(item.extent()))
   live selected = items.find_where(item => item.id == current).map(at => "{at}")
 
   <tree_view.Tree
     class="kinds"
     label="The queue"
-    items={branches(@texts, minutes, items)}
+    items={branches(items, @quotes, minutes)}
     selected={@selected}
     on.select={if value.to_int() is some(at) { on.pick(items[at].id) }}
   >
@@ -112,7 +109,7 @@ view ByKind(plan: Plan, minutes: Minutes, items: [Item], current: ItemId?, on.pi
         is_settled = minutes.rulings.has(items[at].id)
         <span class="entry" class.settled={is_settled}>
           <Icon name={if is_settled { icons.circle_check } else { icons.circle }}/>
-          <span dir={@directions[items[at].id.passage].name}>{row.label}</span>
+          <span dir={@quotes[at].direction.name}>{row.label}</span>
           if is_settled { <span class="sr-only">", settled"</span> }
         </span>
       } else {

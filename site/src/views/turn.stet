@@ -24,8 +24,7 @@ pub view Turn(
 ) {
   var passage: Size = sheets.find_where(sheet => not sheet.is_finished) else 0
   live sheet = sheets[@passage]
-  live text = plan.words_in(@passage)
-  live direction = plan.direction_of(@passage)
+  live shown = plan.passage(@passage)
   live is_done = sheets.all(sheet => sheet.is_finished)
 
   fn save(take changed: Sheet) { on.save((@passage, changed)) }
@@ -92,8 +91,7 @@ pub view Turn(
         <Pager sheets={sheets} passage={edit @passage}/>
         <Marker
           key={@passage}
-          text={@text}
-          direction={@direction}
+          passage={@shown}
           marks={@sheet.marks}
           labels={plan.labels}
           on.mark={change_marks(marks => marks.put(value))}

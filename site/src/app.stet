@@ -7,6 +7,7 @@ import widgets/tooltips
 import ./rules/study { Study }
 import ./shelf
 import ./views/collector
+import ./views/downloads
 import ./views/handing
 import ./views/home { Home }
 import ./views/lobby { Lobby }
@@ -104,16 +105,13 @@ view StudyScreen(study: Study) {
       name={study.round.plan.people[person]}
       sheets={study.round.sheets_of(person)}
       on.save={shelf.set_sheet(person, value.0, value.1)}
-      on.hand_in={handing.save_marks(study, person)}
+      on.hand_in={downloads.marks_of(study, person)}
       on.leave={@turn = none}
     />
   } else {
     <uploads.DropZone on.files={@collection.add(value)}>
       <Lobby round={study.round} on.turn={start_turn(value)}>
-        <handing.Steps
-          on.hand_out={handing.save_blank_copy(study)}
-          on.files={@collection.add(value)}
-        >
+        <handing.Steps on.hand_out={downloads.blank_copy(study)} on.files={@collection.add(value)}>
           <collector.Report collection={@collection}/>
         </handing.Steps>
       </Lobby>

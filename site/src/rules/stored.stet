@@ -10,6 +10,8 @@ pub Entry is Json
 
 pub fn Entry.text(self) -> Str { @study.text() }
 
+pub fn Entry.title(self) -> Text { study_file.title_of(@text()) else "Study {@id}" }
+
 // A sound study as a change left it. Checking a large one again would slow each key that's typed.
 pub type Written { study: Study, text: Text }
 

@@ -1,19 +1,6 @@
-// Marking on separate devices: the files that go out and come back, and what to do with them.
-import browser
+// Marking on separate devices: what to do with the files that go out and come back.
 import icons { Icon }
 import uploads
-import ../rules/study { Study }
-import ../rules/study_file
-
-pub fn save_blank_copy(study: Study) { download(study.blank_copy(), "blank copy") }
-
-pub fn save_marks(study: Study, person: Size) {
-  download(study.copy_for(person), study.round.plan.people[person])
-}
-
-fn download(saved: Study, whose: Str) {
-  Files.download(File([study_file.write(saved)], "{saved.round.plan.title} - {whose}.json"))
-}
 
 pub view Steps(children: view(), on.hand_out, on.files: List<File>) {
   <section class="paper stack">

@@ -2,6 +2,8 @@ import test_tabs { css }
 import ../rules/fixtures { saved_turns }
 import ../rules/helpers { anns_work, bos_work, jordan_trip, study_of, trips_plan }
 import ../rules/round { Sheet }
+import ../rules/study { Study }
+import ../rules/study_file
 import ./steps { drop_on, example_meeting, progress, save_by, tab_with, tab_with_file }
 
 with test_tabs

@@ -1,5 +1,4 @@
 // The first screen, which shows what the page is for.
-import browser
 import icons { Icon }
 import uploads
 import widgets/dialog
@@ -9,6 +8,7 @@ import ../rules/example
 import ../rules/stored { Entry }
 import ../rules/study_file
 import ../shelf
+import ./downloads
 import ./lanes { Lanes, LanesKey }
 
 const sample = example.marked_study().round
@@ -73,7 +73,7 @@ view Studies() {
 
 view StudyRow(entry: Entry) {
   live checked = entry.check()
-  live title = study_file.title_of(entry.text()) else "Study {entry.id}"
+  live title = entry.title()
 
   action delete() {
     skip if running
@@ -102,7 +102,7 @@ view StudyRow(entry: Entry) {
         <button
           class="small"
           aria-label="Save {@title} as a file"
-          on.click={Files.download(File([entry.text()], "{@title}.json"))}
+          on.click={downloads.damaged_study(entry)}
         >
           "Save as a file"
         </button>

@@ -1,5 +1,4 @@
 // How the meeting ends: the agreed labels, and the notes for the guidelines.
-import browser
 import icons { Icon }
 import ../rules/agenda { Item }
 import ../rules/draft { Draft }
@@ -7,14 +6,13 @@ import ../rules/minutes { Minutes }
 import ../rules/report
 import ../rules/round { Plan, Round }
 import ../shelf
+import ./downloads
 import ./labels { LabelChip }
 import ./marked_text { ClearNames, MarkedText }
 import ./setup
 
 pub view Outcome(round: Round, minutes: Minutes, items: [Item], on.discuss: List<Item>) {
   live unsettled = minutes.open_count(items)
-
-  fn download(name: Str, text: Str) { Files.download(File([text], "{round.plan.title} - {name}")) }
 
   fn plan_next_round() {
     setup.start_from(Draft.following(round.plan, report.notes(round.plan, minutes, items)))
@@ -31,10 +29,10 @@ pub view Outcome(round: Round, minutes: Minutes, items: [Item], on.discuss: List
       }
     </div>
     <div class="row">
-      <button on.click={download("minutes.md", report.minutes_text(round, minutes))}>
+      <button on.click={downloads.meeting_minutes(round, minutes)}>
         <Icon name={icons.download}/>"Minutes"
       </button>
-      <button on.click={download("agreed.jsonl", report.agreed_lines(round, minutes))}>
+      <button on.click={downloads.agreed_labels(round, minutes)}>
         <Icon name={icons.download}/>"Labels as JSON"
       </button>
       <button class.primary={@unsettled == 0} on.click={plan_next_round()}>

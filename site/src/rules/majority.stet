@@ -29,7 +29,7 @@ fn choice_for(round: Round, item: Item) -> Ruling? {
     every ruling: Ruling { (result == ruling) == has_majority(round, item, ruling) }
   }
 
-  readings = round.readings(item.id.passage, round.everyone())
+  readings = round.all_readings(item.id.passage)
   proof majorities_agree(round, item)
   proof missers_mark_no_word(round, item)
   for at, mark in item.group.marks {

@@ -115,6 +115,9 @@ pub fn Round.readings(self, passage: Size, people: [Size]) -> List<Reading> {
     .map(person => Reading { person, marks: @sheet(person, passage).marks })
 }
 
+// The marks of everyone who finished the passage.
+pub fn Round.all_readings(self, passage: Size) -> List<Reading> { @readings(passage, @everyone()) }
+
 // Whether at least two of `people` finished the passage.
 pub spec fn Round.is_compared(self, passage: Size, people: [Size]) -> Bool {
   passage < @plan.passages.size and people.count(person => @sheet(person, passage).is_finished) >= 2

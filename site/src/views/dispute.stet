@@ -51,7 +51,7 @@ pub view Dispute(round: Round, minutes: Minutes, item: Item) {
   <Excerpt
     plan={@plan}
     passage={@passage}
-    readings={round.readings(@passage, round.everyone())}
+    readings={round.all_readings(@passage)}
     focus={item.extent()}
   />
   <Choices plan={@plan} minutes={minutes} item={item}/>

@@ -117,7 +117,7 @@ view StudyRow(entry: Entry) {
 view Specimen() {
   <figure class="paper specimen" aria-label="One passage, as three people marked it">
     <LanesKey plan={sample.plan}/>
-    <Lanes plan={sample.plan} passage={0} readings={sample.readings(0, sample.everyone())}/>
+    <Lanes plan={sample.plan} passage={0} readings={sample.all_readings(0)}/>
     <figcaption class="columns">
       for kind in agenda.dispute_kinds {
         <div><strong>{kind.title}</strong><p class="muted">{question_about(kind)}</p></div>

@@ -83,7 +83,7 @@ view OriginalMarks(round: Round) {
     <h2>"What everyone marked"</h2>
     <LanesKey plan={round.plan}/>
     for passage in 0..round.plan.passages.size {
-      readings = round.readings(passage, round.everyone())
+      readings = round.all_readings(passage)
       names = round.plan.names(readings.map(reading => reading.person))
       <article class="ruled">
         <small class="muted">"Passage {passage + 1} · finished by {names}"</small>

@@ -92,7 +92,7 @@ def unreadable(window, screen):
                 && box[1] > 0 && box[1] + box[3] < innerHeight
         }})
     }}""")
-    texts = window.run("shown.map(node => node.dataset?.name ?? node.data)")
+    texts = window.run("shown.map(node => node.dataset?.label ?? node.data)")
     assert len(texts) > 10, screen
     for text, (_, contrast) in zip(texts, measure(window, f"shown.map({LETTERS})")):
         if contrast < 4.5:

@@ -8,8 +8,8 @@ with test_tabs
 
 test "the first screen shows who marked what in a passage" {
   tab = open_tab("/")
-  expect tab.count(css(".bar[data-name=Amara]")) == 4
-  expect tab.count(css(".bar[data-name=Ben]")) == 3
+  expect tab.count(css(".bar[data-person=Amara]")) == 4
+  expect tab.count(css(".bar[data-person=Ben]")) == 3
 
   // There's a bar for each word and for each gap between them.
   expect tab.count(css(".bar[data-tip='Amara: Person']")) == 5
@@ -37,7 +37,7 @@ test "on a phone, bars stay under their words when a span wraps" {
   tab = open_tab("/")
   tab.resize(390, 800)
   word = tab.bounding_box(css(".piece", text: "St"))
-  bar = tab.bounding_box(css(".bar[data-name][data-tip='Amara: Organisation']"))
+  bar = tab.bounding_box(css(".bar[data-person][data-tip='Amara: Organisation']"))
   expect (bar.x - word.x).abs() < 1.0 and (bar.width - word.width).abs() < 1.0
   expect 0.0 < bar.y - (word.y + word.height) < 5.0
 }

@@ -1,6 +1,7 @@
 // Turns a passage's readings into items for the meeting, and says what kind of difference each is.
 import json { Json }
 import ./pairing { Group, Mark }
+import ./positions { sorted_distinct }
 import ./spans { Reading, Span }
 
 part proofs/agenda
@@ -270,33 +271,17 @@ pub fn Item.extent(self) -> Span {
   extent
 }
 
-// The labels that are at stake, which are those on its shared words, in order.
-pub fn Item.labels(self) -> List<Size> {
+// The labels on its shared words, in order.
+pub fn Item.labels_at_stake(self) -> List<Size> {
   shared = shared_words(@group)
   marks = (@group.marks + @crossing).filter(mark => mark.span.overlaps(shared))
-  distinct(marks.map(mark => mark.span.label))
+  sorted_distinct(marks.map(mark => mark.span.label))
 }
 
 // Those who have no span in the group, whether they missed its words or marked them as part of
 // another.
 pub fn Item.outsiders(self) -> List<Size> {
-  distinct(@missed_by + @crossing.map(mark => mark.person))
-}
-
-pub fn distinct(positions: [Size]) -> List<Size> {
-  claim every position: Size { result.has(position) == positions.has(position) }
-  claim every at in 1..result.size { result[at - 1] < result[at] }
-
-  var found = List<Size>()
-  for position in positions {
-    invariant every later in 0..found.size {
-      every earlier in 0..later { found[earlier] != found[later] }
-    }
-
-    if not found.has(position) { found.push(position) }
-  }
-
-  found.sorted()
+  sorted_distinct(@missed_by + @crossing.map(mark => mark.person))
 }
 
 pub data Proposal { span: Span, people: List<Size> }

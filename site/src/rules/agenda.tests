@@ -20,7 +20,7 @@ test "a piece that's left over from a longer span wasn't missed" {
   expect kinds([[span(0, 3)], [span(0, 2), span(2, 3)]]) == [:boundary, :boundary]
   split = items([[span(0, 3)], [span(0, 2), span(2, 3, 1)]])
   expect split.map(item => item.kind) == [:boundary, :clash]
-  expect split[1].missed_by.is_empty() and split[1].labels() == [0, 1]
+  expect split[1].missed_by.is_empty() and split[1].labels_at_stake() == [0, 1]
 }
 
 test "one person in eight is enough for any kind of dispute, whoever it is" {
@@ -38,7 +38,9 @@ test "one person in eight is enough for any kind of dispute, whoever it is" {
 test "someone who marked only the edge of a span didn't miss it, whatever their label" {
   (label, own_kind) = each((0, Kind.miss), (1, Kind.clash))
   found = items([[span(0, 4)], [span(0, 3)], [span(3, 6, label)]])
-  expect found[0].kind == :boundary and found[0].missed_by.is_empty() and found[0].labels() == [0]
+  expect found[0].kind == :boundary
+    and found[0].missed_by.is_empty()
+    and found[0].labels_at_stake() == [0]
   expect found[1].kind == own_kind and found[1].missed_by == [1]
 }
 
@@ -94,7 +96,7 @@ test "each item is as a word-by-word look at a larger team's marks finds it" (te
     }
 
     expect item.kind == expected and item.missed_by == missed_by and item.outsiders() == outsiders
-    expect item.labels() == [Size(0), 1, 2].filter(label => labels.has(label))
+    expect item.labels_at_stake() == [Size(0), 1, 2].filter(label => labels.has(label))
 
     // Each person backs just the span that they marked.
     backed =

@@ -59,13 +59,13 @@ fn is_same(score: Score?, slow: F64?) -> Bool {
   (F64((score else return false).alpha()) - exact * 100.0).abs() < 0.500001
 }
 
-type Team = List<List<SmallSpan>> where it.size <= 4
-type Passages = List<Team> where it.size <= 4
+type SpansByReader = List<List<SmallSpan>> where it.size <= 4
+type Passages = List<SpansByReader> where it.size <= 4
 
 test "every score matches the textbook's definition" (passages: Passages) {
   var tally = Tally(3), units = List<List<Int>>()
-  for team in passages {
-    readings = readings_of(team.map(spans => spans.map(small => small.span())))
+  for readers in passages {
+    readings = readings_of(readers.map(spans => spans.map(small => small.span())))
     tally.add_passage(10, readings)
     for word in 0..10 {
       units.push(readings.map(reading => Int(reading.marks.at(word)?.label else 9)))

@@ -1,6 +1,7 @@
 // What the meeting decided and noted. It's kept apart from the marks that it's about.
 import json { Json }
 import ./agenda { Item, ItemId }
+import ./positions { sorted_distinct }
 import ./spans { Span }
 
 pub type Ruling = keep(Span) | drop
@@ -100,19 +101,19 @@ pub fn Minutes.open_count(self, items: [Item]) -> Int {
 pub fn Minutes.note_on(self, id: ItemId) -> Text { @notes.get(id) else "" }
 
 // The labels that an item's note goes under: those at stake, and the one that it's settled with.
-pub fn Minutes.labels_for(self, item: Item) -> List<Size> {
+pub fn Minutes.labels_for_note(self, item: Item) -> List<Size> {
   claim every label: Size {
     result.has(label)
-      == (item.labels().has(label)
+      == (item.labels_at_stake().has(label)
         or (@rulings.get(item.id) is some(:keep(kept)) and kept.label == label))
   }
 
   // Each comes once, in the setup's order.
   claim every at in 1..result.size { result[at - 1] < result[at] }
 
-  var labels = item.labels()
+  var labels = item.labels_at_stake()
   if @rulings.get(item.id) is some(:keep(kept)) { labels.push(kept.label) }
-  agenda.distinct(labels)
+  sorted_distinct(labels)
 }
 
 // A passage's agreed spans, in the order of the text.

@@ -8,9 +8,10 @@ import ./round { Plan, Round }
 import ./spans { Span }
 import ./words { Word }
 
-// `example` is how the dispute that led to the note was settled.
-pub data Note { labels: List<Size>, text: Text, example: Example }
-pub type Example { passage: Size, span: Span, outcome: Text }
+pub data Note { labels: List<Size>, text: Text, dispute: Standing }
+
+// How a dispute stands. `wording` follows a quote of the span, as "is marked Place" does.
+pub type Standing { passage: Size, span: Span, wording: Text }
 
 pub fn notes(plan: Plan, minutes: Minutes, items: [Item]) -> List<Note> {
   // A note always goes under the label that its dispute was settled with.
@@ -26,32 +27,32 @@ pub fn notes(plan: Plan, minutes: Minutes, items: [Item]) -> List<Note> {
     text = minutes.note_on(item.id)
     if unicode.trim(text).is_empty() { continue }
     written.push(Note {
-      labels: minutes.labels_for(item),
+      labels: minutes.labels_for_note(item),
       text: unicode.trim(text),
-      example: example_of(plan, minutes, item),
+      dispute: standing_of(plan, minutes, item),
     })
   }
 
   written.sorted_by(note => note.labels[..])
 }
 
-fn example_of(plan: Plan, minutes: Minutes, item: Item) -> Example {
-  (span, outcome) = match minutes.rulings.get(item.id) {
+fn standing_of(plan: Plan, minutes: Minutes, item: Item) -> Standing {
+  (span, wording) = match minutes.rulings.get(item.id) {
     some(:keep(kept)) => (kept, "is marked {plan.labels[kept.label].name}")
     some(:drop) => (item.extent(), Text("gets no span of its own"))
     none => (item.extent(), Text("isn't settled"))
   }
 
-  Example { passage: item.id.passage, span, outcome }
+  Standing { passage: item.id.passage, span, wording }
 }
 
-pub fn Example.on_screen(self, plan: Plan) -> Text {
+pub fn Standing.on_screen(self, plan: Plan) -> Text {
   @sentence(plan.passage(@passage).quote(@span).in_sentence())
 }
 
-fn Example.in_minutes(self, plan: Plan) -> Text { @sentence(plan.text_of(@passage, @span)) }
+fn Standing.in_minutes(self, plan: Plan) -> Text { @sentence(plan.text_of(@passage, @span)) }
 
-fn Example.sentence(self, quote: Str) -> Text { "“{quote}” {@outcome} in passage {@passage + 1}." }
+fn Standing.sentence(self, quote: Str) -> Text { "“{quote}” {@wording} in passage {@passage + 1}." }
 
 // The minutes, in Markdown.
 pub fn minutes_text(round: Round, minutes: Minutes) -> Text {
@@ -64,7 +65,7 @@ pub fn minutes_text(round: Round, minutes: Minutes) -> Text {
     of_kind = items.filter(item => item.kind == kind)
     text += section(
       kind.plural,
-      of_kind.map(item => example_of(plan, minutes, item).in_minutes(plan)),
+      of_kind.map(item => standing_of(plan, minutes, item).in_minutes(plan)),
     )
   }
 
@@ -107,7 +108,7 @@ fn score_line(name: Str, alpha: Int?) -> Text {
 fn note_lines(plan: Plan, minutes: Minutes, items: [Item]) -> List<Text> {
   var lines = notes(plan, minutes, items).map(note => {
     names = note.labels.map(label => plan.labels[label].name).join(" / ")
-    "{names}: {note.text} ({note.example.in_minutes(plan)})"
+    "{names}: {note.text} ({note.dispute.in_minutes(plan)})"
   })
 
   if not minutes.general_note.is_blank() { lines.push(unicode.trim(minutes.general_note)) }

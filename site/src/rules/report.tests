@@ -203,7 +203,7 @@ test "however disputes are settled, each note is once in just its own labels' gu
   for at, item in items[..min(choices.size, items.size)] {
     var names = List<Text>()
     for position, label in next.labels {
-      is_its_own = item.labels().has(position)
+      is_its_own = item.labels_at_stake().has(position)
         or (held.rulings.get(item.id) is some(:keep(kept)) and kept.label == position)
       expect label.guideline.lines().count(line => line == "Note {at}")
         == if is_its_own { 1 } else { 0 }

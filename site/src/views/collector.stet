@@ -5,14 +5,15 @@ import ../rules/collecting { Answer, Arrival, Question, Refusal }
 import ../rules/study_file
 import ../shelf
 
-type Outcome =
+// What became of a file.
+type Fate =
   | taken(List<Arrival>)
   | cancelled
   | refused(Refusal)
   | damaged(study_file.Damage)
   | not_a_study
 
-data Receipt { file_name: Text, outcome: Outcome }
+data Receipt { file_name: Text, fate: Fate }
 data Asked { file_name: Text, question: Question }
 type Reply = keep | use_file | cancel
 
@@ -23,7 +24,7 @@ pub helper collection() {
   pub var receipts = List<Receipt>()
 
   // Whether the meeting was opened before every file had been dealt with.
-  pub live was_overtaken = @receipts.any(receipt => receipt.outcome == :refused(:own_meeting))
+  pub live was_overtaken = @receipts.any(receipt => receipt.fate == :refused(:own_meeting))
 
   pub fn add(files: [File]) { @waiting.extend(files) }
 
@@ -36,8 +37,8 @@ pub helper collection() {
     run while not @waiting.is_empty()
 
     while @waiting.first() is some(file) {
-      if await collect(file) is some(outcome) {
-        @receipts.push(Receipt { file_name: Files.name(file), outcome })
+      if await collect(file) is some(fate) {
+        @receipts.push(Receipt { file_name: Files.name(file), fate })
         Window.scroll_into_view("collected")
       }
 
@@ -46,7 +47,7 @@ pub helper collection() {
   }
 
   // Returns none if the study has been deleted or damaged, which the page then says in its place.
-  fn collect(file: File) -> Outcome? {
+  fn collect(file: File) -> Fate? {
     text = await Files.read_text(file) else return :not_a_study
     found = match study_file.check(text) {
       :sound(study) => study
@@ -116,8 +117,8 @@ pub view Report(collection: collection) {
     <div class="report" id="collected" role="status">
       <ul>
         for at, receipt in collection.receipts key at {
-          <li class.danger={receipt.outcome is not :taken(_) | :cancelled}>
-            <strong><bdi>{receipt.file_name}</bdi></strong> ": {describe(receipt.outcome)}"
+          <li class.danger={receipt.fate is not :taken(_) | :cancelled}>
+            <strong><bdi>{receipt.file_name}</bdi></strong> ": {describe(receipt.fate)}"
           </li>
         }
       </ul>
@@ -128,8 +129,8 @@ pub view Report(collection: collection) {
   }
 }
 
-fn describe(outcome: Outcome) -> Text {
-  match outcome {
+fn describe(fate: Fate) -> Text {
+  match fate {
     :taken([]) => "Nothing was new."
     :taken(arrivals) => arrivals
       .map(

@@ -132,7 +132,7 @@ view Note(plan: Plan, minutes: Minutes, item: Item) {
   <div class="ruled guidance">
     <div class="as-written">
       <strong>"The guidelines say"</strong>
-      for label in minutes.labels_for(item) {
+      for label in minutes.labels_for_note(item) {
         guideline = plan.labels[label].guideline
         <p>
           <LabelChip labels={plan.labels} label={label}/> " "

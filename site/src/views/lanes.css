@@ -54,7 +54,7 @@
 }
 
 /* This is a span's first bar. A screen reader hears it in full, and none of the rest. */
-.bar[data-name]::before { content: attr(data-tag) / attr(data-tip); font-weight: 700; }
+.bar[data-person]::before { content: attr(data-tag) / attr(data-tip); font-weight: 700; }
 
 .key { display: grid; gap: 0.4rem; font-size: 0.85rem; }
 .key ul { margin: 0; padding: 0; row-gap: 0.3rem; list-style: none; }

@@ -70,7 +70,9 @@ view PieceAndBars(plan: Plan, piece: Piece, area: Span, focus: Span?) {
         style.--lane={bar.lane}
         data-tip="{name}: {plan.labels[bar.span.label].name}"
         data-tag={bar.tag}
-        data-name={if bar.span.from == piece.word and not piece.is_gap { some(name) } else { none }}
+        data-person={
+          if bar.span.from == piece.word and not piece.is_gap { some(name) } else { none }
+        }
       ></i>
     }
   </span>

@@ -47,7 +47,7 @@ mark {
   white-space: normal;
 }
 
-.flag::before { content: attr(data-name); }
+.flag::before { content: attr(data-label); }
 
 /* A name is above its highlight, so it can't have the colour of the words on that. */
 @media (forced-colors: active) {

@@ -36,7 +36,7 @@ pub view MarkedText(
           // Nothing empty may come before the first word, or a line could break between them.
           <span class="headroom"><span>word(run.from)</span></span>
           <Rest passage={passage} run={run} word={word}/>
-          <span class="pole"><span class="flag" data-name={labels[label].name}></span></span>
+          <span class="pole"><span class="flag" data-label={labels[label].name}></span></span>
         </mark>
       } else {
         word(run.from)
@@ -70,7 +70,7 @@ pub view ClearNames(children: view()) {
 fn watch(around: HTMLElement) {
   ResizeObserver(_ => place_names(around)).observe(part_of(around, ".ruler"))
   MutationObserver(_ => place_names(around))
-    .observe(around, subtree: true, child_list: true, attribute_filter: ["data-name"])
+    .observe(around, subtree: true, child_list: true, attribute_filter: ["data-label"])
 }
 
 // All are measured before any is moved, or the browser would lay the page out for each passage.

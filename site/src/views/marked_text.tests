@@ -85,7 +85,7 @@ test "in the example's Outcome, “Time” is above “next spring”, which beg
   tab = steps.example_disputes()
   for target in ["Settle by majority", "Settle", "Outcome"] { tab.click(target) }
   words = tab.bounding_box(css("mark", text: "next spring"))
-  name = tab.bounding_box(css("article:nth-of-type(3) mark:last-of-type .flag[data-name=Time]"))
+  name = tab.bounding_box(css("article:nth-of-type(3) mark:last-of-type .flag[data-label=Time]"))
   expect words.height < 35.0 and is_above(name, words)
 }
 
@@ -97,6 +97,9 @@ test "on a phone, “Manchester” has only its own name, and “Kim Lee” has 
   mark_words(tab, "Manchester", "Manchester", "Place")
   mark_words(tab, "Kim", "Lee", "Person")
   for (name, first) in [("Place", "Manchester"), ("Person", "Kim")] {
-    expect is_above(tab.bounding_box(css(".flag[data-name={name}]")), tab.bounding_box(word(first)))
+    expect is_above(
+      tab.bounding_box(css(".flag[data-label={name}]")),
+      tab.bounding_box(word(first)),
+    )
   }
 }

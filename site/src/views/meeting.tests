@@ -17,13 +17,13 @@ test "opening the meeting ends a turn in another tab, and leaves its unfinished 
   expect guest.texts(css("#by-pair tbody tr"))[2] == "Amara and Guest 0 n/a n/a n/a n/a n/a"
   guest.click("Marks")
   expect guest.is_visible("Passage 6 · finished by Amara, Ben")
-  expect guest.count(css(".bar[data-name=Guest]")) == 0
-    and guest.count(css(".bar[data-name=Amara]")) == 23
+  expect guest.count(css(".bar[data-person=Guest]")) == 0
+    and guest.count(css(".bar[data-person=Amara]")) == 23
 }
 
 test "each of five people has their finished marks drawn, and no others" {
   tab = tab_with_file(saved_meeting)
-  bars = ["Ana", "Ben", "Cy", "Dee", "Eli"].map(name => css(".bar[data-name={name}]"))
+  bars = ["Ana", "Ben", "Cy", "Dee", "Eli"].map(name => css(".bar[data-person={name}]"))
   tab.click("Marks")
   expect bars.map(bar => tab.count(bar)) == [9, 11, 10, 8, 5]
   tab.click("Disputes")

@@ -94,7 +94,7 @@ view Notes(plan: Plan, minutes: Minutes, items: [Item]) {
           for label in note.labels { <LabelChip labels={plan.labels} label={label}/> }
         </div>
         <p>{note.text}</p>
-        <small class="muted">{note.example.on_screen(plan)}</small>
+        <small class="muted">{note.dispute.on_screen(plan)}</small>
       </div>
     }
     <label class="ruled">

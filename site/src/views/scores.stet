@@ -76,7 +76,7 @@ view LabelTable(labels: [Label], tally: Tally, items: [Item]) {
       alpha: score?.alpha(),
       observed: score?.observed,
       chance: score?.chance,
-      disputes: items.count(item => item.kind != :unanimous and item.labels().has(label)),
+      disputes: items.count(item => item.kind != :unanimous and item.labels_at_stake().has(label)),
     }
   })
 

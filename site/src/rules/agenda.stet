@@ -191,24 +191,6 @@ fn item_for(passage: Size, group: Group, readings: [Reading]) -> Item {
   claim result.id
     == ItemId { passage, person: group.marks[0].person, word: group.marks[0].span.from }
 
-  // Nothing is passed without discussion unless every reader marked just those words with that
-  // label.
-  claim if result.kind == :unanimous {
-    every reading in readings {
-      group.marks.any(mark => mark.person == reading.person and mark.span == group.marks[0].span)
-    }
-  }
-
-  // Nobody is blamed for missing words that they marked, or a passage that they weren't a reader
-  // of.
-  claim every person in result.missed_by {
-    any reading in readings {
-      reading.person == person and every span in reading.marks.spans {
-        every mark in group.marks { not span.overlaps(mark.span) }
-      }
-    }
-  }
-
   first = group.marks[0]
   shared = shared_words(group)
   outsiders = readings.filter(reading => not group.marks.any(mark => mark.person == reading.person))

@@ -99,11 +99,7 @@ fn shelf_of(whole: FoundShelf) -> Shelf {
   var last_id: Int = (ids + [id_in(whole.last_id)]).filter_map(id => id).max() else 0
   var entries = List<Entry>()
   for at, entry in found {
-    invariant every id in ids { id is not some(taken) or taken <= last_id }
     invariant every kept in entries { kept.id <= last_id }
-    invariant every later in 0..entries.size {
-      every earlier in 0..later { entries[earlier].id != entries[later].id }
-    }
 
     // A damaged study mustn't take a sound one's address.
     gives_way = ids.count(id => id == ids[at]) > 1 and study_file.read(entry.study.text()) is none

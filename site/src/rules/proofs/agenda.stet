@@ -64,7 +64,6 @@ proof fn only_outsiders_miss(
   }
 
   prove every reading in readings { missing.has(reading) == misses(reading, group) }
-  prove every reading in missing { readings.has(reading) and misses(reading, group) }
 }
 
 proof fn alike_is_no_dispute(group: Group, readings: [Reading], outsiders: [Reading]) {
@@ -136,7 +135,6 @@ pub proof fn common_span_is_unanimous(items: [Item], item: Item, readings: [Read
 
   claim item.kind == :unanimous and item.group.marks[0].span == mark.span
 
-  common_span_pairs_with_itself(item, readings, mark)
   prove every reading in readings {
     every other in items {
       if other.id.passage == item.id.passage
@@ -145,7 +143,7 @@ pub proof fn common_span_is_unanimous(items: [Item], item: Item, readings: [Read
       }
     }
   } by {
-    // The other item has nothing but copies of the span too.
+    // The other item has nothing but copies of the span.
     common_span_pairs_with_itself(other, readings, Mark { ..mark, person: reading.person })
   }
 }

@@ -2,7 +2,7 @@ import test_tabs { css, open_tab }
 import ./rules/helpers { finished, numbered_people, plan_for, span, study_of }
 import ./rules/round { Plan }
 import ./rules/study { Study }
-import ./views/steps { start_meeting, tab_with }
+import ./views/steps { mark_words, save_by, start_meeting, tab_with }
 
 with test_tabs
 
@@ -14,6 +14,57 @@ test "the first screen shows who marked what in a passage" {
   // There's a bar for each word and for each gap between them.
   expect tab.count(css(".bar[data-tip='Amara: Person']")) == 5
   expect tab.count(css(".bar[data-tip='Ben: Person']")) == 3
+}
+
+test "README.md's first study runs as it's shown" {
+  set_time_limit(120s)
+  tab = open_tab("/")
+  tab.click("Set up a study")
+  for (field, text) in [
+    ("Title", "Trips"),
+    ("People", "Ann, Bo"),
+    ("Label 1", "Person"),
+    ("Label 2", "Place"),
+    ("Passages", "Kim Lee went to Paris\nAna left Rome today"),
+  ] {
+    tab.type(field, text)
+  }
+
+  for target in ["Start taking turns", "Take Ann’s turn"] { tab.click(target) }
+  mark_words(tab, "Kim", "Lee", "Person")
+  mark_words(tab, "Paris", "Paris", "Place")
+  tab.click("Finish passage")
+  mark_words(tab, "Ana", "Ana", "Person")
+  mark_words(tab, "Rome", "Rome", "Place")
+  for target in ["Finish passage", "End my turn", "Take Bo’s turn"] { tab.click(target) }
+  mark_words(tab, "Kim", "Kim", "Person")
+  mark_words(tab, "Paris", "Paris", "Place")
+  tab.click("Finish passage")
+  mark_words(tab, "Rome", "Rome", "Person")
+  for target in ["Finish passage", "End my turn"] { tab.click(target) }
+  start_meeting(tab)
+  expect tab.texts(css(".figure, .overall .verdict")) == ["0.46", "Needs work", "1", "1", "1"]
+
+  for (step, title, words) in [
+    ("Disputes", "Boundary quibble in passage 1", "Kim Lee"),
+    ("Next dispute", "Label clash in passage 2", "Rome"),
+    ("Next dispute", "Outright miss in passage 2", "Ana"),
+  ] {
+    tab.click(step)
+    expect tab.is_visible(title) and tab.texts(css("[aria-selected=true] .entry")) == [words]
+    tab.click(css(".choice", showing: "Ann"))
+    if words == "Rome" { tab.type("What should they add?", "A city is a place.") }
+  }
+
+  tab.click("See the outcome")
+  agreed = save_by(tab, "Labels as JSON")
+  expect agreed.name == "Trips - agreed.jsonl"
+    and agreed.text().lines() == [
+      `{"passage":1,"text":"Kim Lee went to Paris","spans":[{"start":0,"end":7,"text":"Kim Lee","label":"Person"},{"start":16,"end":21,"text":"Paris","label":"Place"}],"unsettled":0}`,
+      `{"passage":2,"text":"Ana left Rome today","spans":[{"start":0,"end":3,"text":"Ana","label":"Person"},{"start":9,"end":13,"text":"Rome","label":"Place"}],"unsettled":0}`,
+    ]
+  tab.click("Plan the next round")
+  expect tab.value("Guideline 2") == "A city is a place."
 }
 
 test "a study is added once, survives a reload, and is deleted only after asking" {

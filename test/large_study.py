@@ -1,8 +1,6 @@
-#!/usr/bin/env -S python3 -B
-"""In a large study, a window falls behind what's typed in another. It mustn't undo that work."""
-import json, time
-from concurrent.futures import ThreadPoolExecutor
-from chromium import Browser, find, says
+"""A study so large that one window falls behind what's typed in another, and the steps taken in it."""
+import json
+from chromium import find
 from studies import span, study
 
 NOTE = "Count the first three words as one span, and give it B whenever it opens a new thought"
@@ -56,39 +54,3 @@ def in_both_and_after_a_reload(windows, settled):
     yield windows[0]
     for window in windows:
         window.close()
-
-
-def majority_after_a_note_and_a_ruling(browser):
-    first, second = two_at_the_disputes(browser, large_study(1, 10_000))
-    second.press("Settle by majority")
-    settle = second.place_of("dialog button", "Settle")
-    type_note(first)
-    first.click(".choice .label-chip", "B")
-    first.wait_for(chosen("B"))
-    time.sleep(1)
-    second.click_at(settle)
-    second.wait_for(says("still open"))
-    report = second.run("document.body.textContent.match(/Settled \\d+ .*? still open/)[0]")
-    assert report == "Settled 124 disputes by majority. 0 are still open", report
-    for window in in_both_and_after_a_reload([first, second], "125 of 125"):
-        show_dispute(window, 0)
-        assert window.run(f"!!{chosen('B')}")
-        assert (note := window.run(f"{find('textarea')}.value")) == NOTE, note
-
-
-def ruling_after_a_note(browser):
-    first, second = two_at_the_disputes(browser, large_study(12, 3_000))
-    show_dispute(second, 1)
-    choice = second.place_of(".choice .label-chip", "A")
-    type_note(first)
-    time.sleep(1)
-    second.click_at(choice)
-    for window in in_both_and_after_a_reload([first, second], "1 of 456"):
-        show_dispute(window, 0)
-        assert (note := window.run(f"{find('textarea')}.value")) == NOTE, note
-        show_dispute(window, 1)
-        assert window.run(f"!!{chosen('A')}")
-
-
-with Browser() as browser, ThreadPoolExecutor() as pool:
-    list(pool.map(lambda case: case(browser), [majority_after_a_note_and_a_ruling, ruling_after_a_note]))
